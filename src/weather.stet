@@ -1,0 +1,34 @@
+// Running totals of degree days. This is the part of the C module that's kept, and both versions
+// read the cold from here.
+import time { Date }
+import ./legacy { Legacy, Temperatures }
+
+// `totals[n]` is the cold of the n days that begin with `first`. The `where` checks what C returns.
+pub type Weather { pub readonly first: Date, totals: List<Size> }
+  where totals.size > 0 and totals.is_sorted()
+
+pub fn Weather.new(first: Date, days: [Temperatures]) -> Weather {
+  Weather { first, totals: Legacy.degree_day_totals(days) }
+}
+
+// Whether the total is known on this morning, as it still is on the one after the last day.
+pub fn Weather.reaches(self, date: Date) -> Bool {
+  0 <= time.days_between(@first, date) < @totals.size
+}
+
+pub fn Weather.total_before(self, date: Date) -> Size {
+  require @reaches(date)
+
+  @totals[time.days_between(@first, date)]
+}
+
+// Returns the degree days of each day from `start` up to, but not including, `end`.
+pub fn Weather.each_day(self, start: Date, end: Date) -> List<Size> {
+  require @reaches(start) and @reaches(end) and start <= end
+
+  offset = time.days_between(@first, start)
+  List.filled_by(
+    time.days_between(start, end),
+    day => Size(@totals[offset + day + 1] - @totals[offset + day]),
+  )
+}
