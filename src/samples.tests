@@ -1,5 +1,6 @@
 // Values that the tests of several modules share.
 import time { Date }
+import ./account { Absence, Account, Fill, Gallons, Household, Slip, Volume }
 import ./legacy { Temperatures }
 import ./weather { Weather }
 
@@ -11,4 +12,37 @@ pub fn day(number: Int) -> Date {
 // Weather that begins on day 0, and has these degree days.
 pub fn weather_of(degree_days: [Int]) -> Weather {
   Weather(day(0), degree_days.map(cold => Temperatures { high: 65 - cold, low: 65 - cold }))
+}
+
+// A 200-gallon tank that's opened on day 0, and burns a gallon every 5 degree days.
+pub fn household(opening_gallons: Gallons) -> Household {
+  Household {
+    id: "H1",
+    name: "Ames",
+    tank_gallons: 200,
+    opened: day(0),
+    opening_gallons,
+    k_factor: 5,
+  }
+}
+
+pub fn slip(number: Int, delivered: Int, gallons: Volume, fill: Fill, days_late: Int = 0) -> Slip {
+  Slip {
+    number: "S{number}",
+    household: "H1",
+    delivered: day(delivered),
+    received: day(delivered + days_late),
+    gallons,
+    fill,
+  }
+}
+
+pub fn account_with(opening_gallons: Gallons, slips: [Slip]) -> Account {
+  var account = Account(household(opening_gallons))
+  for each_slip in slips { account.file(each_slip) }
+  account
+}
+
+pub fn absence(first_day: Int, last_day: Int) -> Absence {
+  Absence { household: "H1", first_day: day(first_day), last_day: day(last_day) }
 }

@@ -1,0 +1,95 @@
+// What the office knows about one household: its tank, its delivery slips and its absences.
+import time { Date }
+
+// Tenths, as a truck's meter prints them.
+pub type Gallons = Decimal(1)
+
+// The upper limits are far beyond any home's, and only keep the arithmetic from overflowing.
+pub type Volume = Gallons where 0 < it <= 100_000, "must be above 0, and at most 100,000"
+
+// The degree days that one gallon lasts, so a lower number is a faster burn.
+pub type KFactor = Decimal(2)
+pub type StartingKFactor = KFactor where 0 < it <= 1000, "must be above 0, and at most 1,000"
+
+pub type Id = Text where not it.is_empty(), "can't be blank"
+
+// `opening_gallons` is a gauge reading from the morning of `opened`, before any delivery that day.
+pub data Household {
+  id: Id,
+  name: Text,
+  tank_gallons: Volume,
+  opened: Date,
+  opening_gallons: Gallons,
+  k_factor: StartingKFactor,
+} where 0 <= opening_gallons <= tank_gallons, "opening_gallons must be from 0 to tank_gallons"
+
+pub type Fill = full | partial
+
+pub data Slip {
+  number: Id,
+  household: Id,
+  delivered: Date,
+  received: Date,
+  gallons: Volume,
+  fill: Fill,
+} where delivered <= received, "a slip can't be received before its delivery"
+
+pub data Absence { household: Id, first_day: Date, last_day: Date }
+  where first_day <= last_day, "last_day is before first_day"
+
+pub type Account {
+  pub readonly household: Household,
+  pub readonly slips: Map<Text, Slip> = Map(),
+  pub absences: List<Absence> = [],
+}
+  // A slip is filed under its own number, so none is held twice.
+  claim every number, slip in @slips { slip.number == number }
+  claim every _, slip in @slips { @household.opened <= slip.delivered }
+
+pub table SlipProblem | message: Str {
+  number_reused       | "has the number of a different delivery"
+  before_opening      | "is dated before the household's opening reading"
+  exceeds_tank        | "is for more oil than the tank holds"
+}
+
+pub fn Account.new(take household: Household) -> Account { Account { household } }
+
+fn Slip.is_copy_of(self, other: Slip) -> Bool {
+  @number == other.number
+    and @household == other.household
+    and @delivered == other.delivered
+    and @gallons == other.gallons
+    and @fill == other.fill
+}
+
+pub fn Account.file(edit self, slip: Slip) {
+  claim fails
+    == (slip.delivered < @household.opened
+      or slip.gallons > @household.tank_gallons
+      or ((old @slips).get(slip.number) is some(filed) and not slip.is_copy_of(filed)))
+
+  claim if succeeds {
+    @slips.get(slip.number) is some(filed)
+      and filed.delivered == slip.delivered
+      and filed.gallons == slip.gallons
+      and filed.fill == slip.fill
+      and filed.received <= slip.received
+  }
+
+  claim every number: Text {
+    (succeeds and number == slip.number) or @slips.get(number) == (old @slips).get(number)
+  }
+
+  if slip.delivered < @household.opened { fail SlipProblem.before_opening }
+  if slip.gallons > @household.tank_gallons { fail SlipProblem.exceeds_tank }
+  if @slips.get(slip.number) is some(filed) {
+    if not slip.is_copy_of(filed) { fail SlipProblem.number_reused }
+    if filed.received <= slip.received { return }
+  }
+
+  @slips[slip.number] = slip
+}
+
+pub fn Account.is_away(self, date: Date) -> Bool {
+  @absences.any(absence => absence.first_day <= date <= absence.last_day)
+}

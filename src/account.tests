@@ -1,0 +1,24 @@
+import ./samples { absence, account_with, day, slip }
+
+test "of two copies of a slip, the one that arrived first is kept" {
+  (prompt, late) = (slip(1, 3, 100, :full), slip(1, 3, 100, :full, days_late: 9))
+  expect account_with(50, [prompt, late]).slips.values() == [prompt]
+  expect account_with(50, [late, prompt]).slips.values() == [prompt]
+}
+
+test "two deliveries can't share a number" {
+  other = each(slip(1, 4, 100, :full), slip(1, 3, 99, :full), slip(1, 3, 100, :partial))
+  expect account_with(50, [slip(1, 3, 100, :full), other]) fails :number_reused
+}
+
+test "a slip has to suit the household" {
+  expect account_with(50, [slip(1, -1, 100, :full)]) fails :before_opening
+  expect account_with(50, [slip(1, 0, 200.1, :full)]) fails :exceeds_tank
+  expect account_with(50, [slip(1, 0, 200, :full)]).slips.size == 1
+}
+
+test "an absence includes its first and last days" {
+  var account = account_with(50, [])
+  account.absences.push(absence(2, 3))
+  expect [1, 2, 3, 4].map(number => account.is_away(day(number))) == [false, true, true, false]
+}
