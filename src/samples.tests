@@ -2,6 +2,7 @@
 import time { Date }
 import ./account { Absence, Account, Fill, Gallons, Household, Slip, Volume }
 import ./legacy { Temperatures }
+import ./round { Round }
 import ./weather { Weather }
 
 // Day 0 is 2027-01-01.
@@ -46,3 +47,8 @@ pub fn account_with(opening_gallons: Gallons, slips: [Slip]) -> Account {
 pub fn absence(first_day: Int, last_day: Int) -> Absence {
   Absence { household: "H1", first_day: day(first_day), last_day: day(last_day) }
 }
+
+pub fn week_from(number: Int) -> Round { Round { date: day(number), next: day(number + 7) } }
+
+// The sample household burns 6 gallons on each of these days.
+pub fn steady_cold() -> Weather { weather_of(List.filled(200, 30)) }

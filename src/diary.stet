@@ -1,0 +1,82 @@
+// A household's history, day by day, as it's known at one round. It's written afresh for every
+// round, which is how a late slip takes its place in the past.
+import time { Date }
+import ./account { Account, Gallons, Slip }
+import ./round { Round }
+import ./weather { Weather }
+
+// How far the thermostat is taken to be turned down in an empty home, in degrees.
+const setback = 10
+
+// `cold` is the degree days that the home was heated against. Deliveries come before a day's burn.
+pub data Day { cold: Size, delivered: Gallons, is_filled: Bool } where delivered >= 0
+
+spec fn counts_on(slip: Slip, account: Account, round: Round, day: Int) -> Bool {
+  slip.received <= round.date and time.days_between(account.household.opened, slip.delivered) == day
+}
+
+// Returns the days from the account's opening to the eve of the next round.
+pub fn write(account: Account, weather: Weather, round: Round) -> List<Day> {
+  require account.household.opened <= round.date
+
+  claim result.size == time.days_between(account.household.opened, round.next)
+
+  // Each slip that has arrived counts on its delivery date, and on no other.
+  claim every at, day in result {
+    day.delivered.units
+      == account.slips.values()
+        .sum(slip => if counts_on(slip, account, round, at) { slip.gallons.units } else { 0 })
+  }
+
+  // Only a slip that says "full" fills the tank.
+  claim every at, day in result {
+    day.is_filled == account.slips.values()
+      .any(slip => counts_on(slip, account, round, at) and slip.fill == :full)
+  }
+
+  // No oil is lost, and none is made up.
+  claim result.sum(day => day.delivered.units)
+    == account.slips.values()
+      .sum(slip => if slip.received <= round.date { slip.gallons.units } else { 0 })
+
+  var days = days_without_deliveries(account, weather, round)
+  slips = account.slips.values()
+  for done, slip in slips {
+    invariant days.size == time.days_between(account.household.opened, round.next)
+    invariant every at, day in days {
+      day.delivered.units == slips[..done].sum(seen => if counts_on(seen, account, round, at) {
+        seen.gallons.units
+      } else {
+        0
+      })
+    }
+
+    invariant every at, day in days {
+      day.is_filled
+        == slips[..done].any(seen => counts_on(seen, account, round, at) and seen.fill == :full)
+    }
+
+    invariant days.sum(day => day.delivered.units)
+      == slips[..done].sum(seen => if seen.received <= round.date { seen.gallons.units } else { 0 })
+
+    if slip.received > round.date { continue }
+    edit day = days[time.days_between(account.household.opened, slip.delivered)]
+    day.delivered += slip.gallons
+    if slip.fill == :full { day.is_filled = true }
+  }
+
+  days
+}
+
+fn days_without_deliveries(account: Account, weather: Weather, round: Round) -> List<Day> {
+  opened = account.household.opened
+  outdoors = weather.each_day(opened, round.next)
+  List.filled_by(outdoors.size, at => {
+    date = Date.from_day_number(opened.day_number() + at)
+
+    // People come home early, so an absence only counts once it has happened.
+    was_away = date < round.date and account.is_away(date)
+    cold = if was_away { max(outdoors[at] - setback, 0) } else { outdoors[at] }
+    Day { cold, delivered: 0, is_filled: false }
+  })
+}
