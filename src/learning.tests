@@ -1,0 +1,41 @@
+import ./account { Slip }
+import ./diary
+import ./samples { absence, account_with, slip, steady_cold, week_from }
+
+// The K-factor that's learned by day 100, from a start of 5, at 30 degree days a day.
+fn learned(opening_gallons: Gallons, slips: [Slip]) -> KFactor {
+  account = account_with(opening_gallons, slips)
+  learn(account.household, diary.write(account, steady_cold(), week_from(100))).k_factor()
+}
+
+test "a fill shows what was burned since the opening reading" {
+  expect learned(200, [slip(1, 20, 150, :full)]) == 4
+  expect learned(150, [slip(1, 20, 150, :full)]) == 6
+}
+
+test "a partial delivery counts toward the next fill, and isn't taken for one" {
+  expect learned(200, []) == 5
+  expect learned(200, [slip(1, 20, 50, :partial)]) == 5
+  expect learned(200, [slip(1, 20, 50, :partial), slip(2, 30, 175, :full)]) == 4
+}
+
+test "old habits are forgotten" {
+  expect learned(200, [slip(1, 10, 190, :full), slip(2, 35, 125, :full), slip(3, 60, 125, :full)])
+    == 6
+}
+
+test "one day's evidence only nudges the rate" { expect learned(200, [slip(1, 1, 21, :full)]) == 4 }
+
+test "the rate never falls below half of the starting one" {
+  expect learned(200, [slip(1, 50, 1, :full)]) == 10
+
+  // The gauge must have been wrong, since this tank would have gained oil by itself.
+  expect learned(20, [slip(1, 20, 100, :full)]) == 10
+}
+
+test "an absence isn't mistaken for thrift" {
+  var account = account_with(200, [slip(1, 30, 120, :full)])
+  account.absences.push(absence(0, 29))
+  expect learn(account.household, diary.write(account, steady_cold(), week_from(40))).k_factor()
+    == 5
+}
