@@ -1,0 +1,37 @@
+// These tests call the real C code, and pin down its faults as well as its arithmetic.
+import ./account { Gallons, Slip }
+import ./samples { account_with, day, slip, steady_cold, weather_of, week_from }
+
+fn on_day(number: Int, opening_gallons: Gallons, slips: [Slip]) -> Forecast {
+  forecast(account_with(opening_gallons, slips), steady_cold(), week_from(number))
+}
+
+test "a delivery is due at a quarter of a tank" {
+  expect on_day(25, 200, []) == Forecast { gallons: 50, k_factor: 5, dry_on: none, is_listed: true }
+  expect not on_day(0, 50.1, []).is_listed
+  expect on_day(0, 42, []).dry_on == day(6)
+  expect on_day(50, 42, [])
+    == Forecast { gallons: 0, k_factor: 5, dry_on: day(50), is_listed: true }
+}
+
+test "the K-factor moves halfway to what a delivery shows, within limits" {
+  expect on_day(20, 200, [slip(1, 20, 150, :full)]).k_factor == 4.5
+  expect on_day(20, 200, [slip(1, 20, 1, :full)]).k_factor == 7.5
+  expect on_day(20, 200, [slip(1, 1, 200, :full)]).k_factor == 3.75
+  expect on_day(20, 200, [slip(1, 0, 10, :full)]).k_factor == 5
+}
+
+test "it takes a partial delivery for a fill" {
+  expect on_day(5, 40, [slip(1, 5, 30, :partial)]).gallons == 200
+}
+
+test "it posts a late slip on the day that it arrives" {
+  late = slip(1, 10, 120, :full, days_late: 10)
+  expect on_day(19, 200, [late]).gallons == 86
+  expect on_day(20, 200, [late]).gallons == 200
+}
+
+test "it can pass over a household that it expects to run dry" {
+  expect forecast(account_with(80, []), weather_of(List.filled(7, 70)), week_from(0))
+    == Forecast { gallons: 80, k_factor: 5, dry_on: day(5), is_listed: false }
+}
