@@ -1,0 +1,83 @@
+// Sets the two versions side by side at one round, and picks the households to look at.
+import time { Date }
+import ./account { Account, Household }
+import ./circumstances { Circumstance }
+import ./new_version
+import ./old_version
+import ./round { Forecast, Round }
+import ./weather { Weather }
+
+pub table Version | label: Str {
+  older           | "old"
+  newer           | "new"
+}
+
+pub data Comparison {
+  household: Household,
+  older: Forecast,
+  newer: Forecast,
+  circumstances: List<Circumstance>,
+}
+
+pub fn Comparison.forecast(self, version: Version) -> Forecast {
+  match version {
+    :older => @older
+    :newer => @newer
+  }
+}
+
+pub fn Comparison.is_expected_dry(self) -> Bool {
+  @older.dry_on is not none or @newer.dry_on is not none
+}
+
+pub fn Comparison.needs_review(self) -> Bool {
+  @is_expected_dry() or @older.is_listed != @newer.is_listed
+}
+
+pub fn compare(account: Account, weather: Weather, round: Round) -> Comparison {
+  claim result.household == account.household
+
+  Comparison {
+    household: account.household,
+    older: old_version.forecast(account, weather, round),
+    newer: new_version.forecast(account, weather, round),
+    circumstances: circumstances.recent(account, round),
+  }
+}
+
+// Leaves out only the accounts that open after the round.
+pub fn compare_all(accounts: [Account], weather: Weather, round: Round) -> List<Comparison> {
+  claim every account in accounts {
+    account.household.opened > round.date
+      or result.any(found => found.household == account.household)
+  }
+
+  var comparisons = List<Comparison>()
+  for account in accounts {
+    if account.household.opened <= round.date { comparisons.push(compare(account, weather, round)) }
+  }
+
+  comparisons
+}
+
+fn Comparison.lasts_until(self, round: Round) -> Date {
+  min(@older.dry_on else round.next, @newer.dry_on else round.next)
+}
+
+// The most urgent come first, going by whichever version is gloomier.
+pub fn review_list(comparisons: [Comparison], round: Round) -> List<Comparison> {
+  claim every home in comparisons {
+    if home.older.dry_on is not none or home.newer.dry_on is not none { result.has(home) }
+  }
+
+  // Nobody loses or gains a delivery by the change of version without being looked at.
+  claim every home in comparisons {
+    if home.older.is_listed != home.newer.is_listed { result.has(home) }
+  }
+
+  claim every home in result { comparisons.has(home) and home.needs_review() }
+
+  comparisons
+    .filter(home => home.needs_review())
+    .sorted_by(home => (home.lasts_until(round), min(home.older.gallons, home.newer.gallons)))
+}

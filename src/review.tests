@@ -1,0 +1,30 @@
+import ./samples { account_with, day, household, slip, steady_cold, weather_of, week_from }
+
+test "the list has the dry and the disputed, most urgent first" {
+  accounts = [
+    account_with(200, []),                        // Neither lists it.
+    account_with(60, []),                         // Only the new version lists it.
+    account_with(45, []),                         // Both list it, and it will last.
+    account_with(40, []),                         // Both expect it to run dry.
+    account_with(1, [slip(1, 0, 10, :partial)]),  // Only the new version does.
+  ]
+
+  found = review_list(compare_all(accounts, steady_cold(), week_from(0)), week_from(0))
+  expect found.map(home => home.household.opening_gallons) == [1, 40, 60]
+}
+
+test "a household is reviewed if only the old version expects it to run dry, and neither lists it" {
+  // The fill shows a K-factor of 10, and the old version only gets as far as 7.5.
+  weather = weather_of(List.filled(100, 50))
+  round = Round { date: day(10), next: day(40) }
+  comparisons = compare_all([account_with(200, [slip(1, 10, 50, :full)])], weather, round)
+  [home] = review_list(comparisons, round) else panic("it should be reviewed")
+  expect home.older.dry_on == day(39) and home.newer.dry_on is none
+  expect not home.older.is_listed and not home.newer.is_listed
+}
+
+test "an account that opens later isn't compared yet" {
+  accounts = [Account(Household { ..household(0), opened: day(1) })]
+  expect compare_all(accounts, steady_cold(), week_from(0)).is_empty()
+  expect compare_all(accounts, steady_cold(), week_from(1)).size == 1
+}
