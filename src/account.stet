@@ -1,4 +1,5 @@
 // What the office knows about one household: its tank, its delivery slips and its absences.
+import csv
 import time { Date }
 
 // Tenths, as a truck's meter prints them.
@@ -36,6 +37,10 @@ pub data Slip {
 
 pub data Absence { household: Id, first_day: Date, last_day: Date }
   where first_day <= last_day, "last_day is before first_day"
+
+pub Household is csv.Csv
+pub Slip is csv.Csv
+pub Absence is csv.Csv
 
 pub type Account {
   pub readonly household: Household,

@@ -1,0 +1,142 @@
+// The office's four CSV files, and the checks that they have to pass.
+import csv
+import time { Date }
+import ./account { Absence, Account, Household, Slip, SlipProblem }
+import ./legacy { Fahrenheit, Temperatures }
+import ./round { Round }
+import ./weather { Weather }
+
+pub type Sheet = households | weather | slips | absences
+
+pub fn Sheet.file_name(self) -> Text { "{@name}.csv" }
+
+// The text of each file.
+pub data Sheets { households: Text, weather: Text, slips: Text, absences: Text }
+
+pub data WeatherRow { date: Date, high: Fahrenheit, low: Fahrenheit }
+  where low <= high, "low is above high"
+
+pub WeatherRow is csv.Csv
+
+pub data Invalid { sheet: Sheet, reason: Text }
+
+pub data Records { accounts: List<Account>, weather: Weather }
+
+// One bad row refuses them all, since a row that's skipped could hide an empty tank.
+pub fn parse(sheets: Sheets) -> Records {
+  var accounts = parse_households(sheets.households)
+  weather = parse_weather(sheets.weather)
+  add_slips(edit accounts, sheets.slips)
+  add_absences(edit accounts, sheets.absences)
+  Records { accounts: accounts.values(), weather }
+}
+
+// Fails unless there's weather for every day that the round's forecasts depend on.
+pub fn Records.check_weather(self, round: Round) {
+  if not @weather.reaches(round.date) or not @weather.reaches(round.next) {
+    fail Invalid {
+      sheet: :weather,
+      reason: "needs the weather or a forecast for each day from {round.date} to the eve of {round.next}",
+    }
+  }
+
+  for account in @accounts {
+    household = account.household
+    if household.opened < @weather.first {
+      fail Invalid {
+        sheet: :weather,
+        reason: "has to begin by {household.opened}, when {household.id} opens",
+      }
+    }
+  }
+}
+
+fn Sheet.invalid(self, line: Int, reason: Str) -> Invalid {
+  Invalid { sheet: self, reason: "line {line}: {reason}" }
+}
+
+// Returns each row with its line number.
+fn rows<T: csv.Csv + Owned>(sheet: Sheet, text: Str) -> List<(Int, T)> {
+  var found = List<(Int, T)>()
+  options = csv.RecordOptions { trim_cells: true }
+  {
+    var reader = csv.named_reader(text, ',')
+    reader.rename_columns(name => name.trim().lower_ascii())
+    for column in csv.column_names<T>() {
+      if not reader.names.has(column) {
+        fail Invalid { sheet, reason: "has no column named {column}" }
+      }
+    }
+
+    while reader.next() {
+      if reader.row.all(cell => cell.is_blank()) { continue }
+      found.push((reader.line, reader.decode<T>(options)))
+    }
+  } catch e {
+    fail match e {
+      Invalid(invalid) => invalid
+      csv.ParseError(error) => Invalid { sheet, reason: "{error}" }
+      csv.RecordError(error) => Invalid { sheet, reason: "{error}" }
+    }
+  }
+
+  found
+}
+
+fn parse_households(text: Str) -> Map<Text, Account> {
+  var accounts = Map<Text, Account>()
+  for (line, household) in rows<Household>(:households, text) {
+    if accounts.has(household.id) {
+      fail Sheet.households.invalid(line, "{household.id} is listed twice")
+    }
+
+    accounts[household.id] = Account(household)
+  }
+
+  accounts
+}
+
+fn parse_weather(text: Str) -> Weather {
+  days = rows<WeatherRow>(:weather, text).sorted_by(((_, row)) => row.date)
+  (_, first) = days.first() else fail Invalid { sheet: :weather, reason: "has no days" }
+  for at in 1..days.size {
+    (line, row) = days[at]
+    previous = days[at - 1].1.date
+    if row.date == previous {
+      fail Sheet.weather.invalid(line, "{row.date} is listed twice")
+    }
+
+    if time.days_between(previous, row.date) > 1 {
+      fail Sheet.weather.invalid(line, "there's a gap between {previous} and {row.date}")
+    }
+  }
+
+  Weather(first.date, days.map(((_, row)) => Temperatures { high: row.high, low: row.low }))
+}
+
+fn add_slips(edit accounts: Map<Text, Account>, text: Str) {
+  var owners = Map<Text, Text>()
+  for (line, slip) in rows<Slip>(:slips, text) {
+    edit account = accounts.get(slip.household)
+      else fail Sheet.slips.invalid(line, "there's no household {slip.household}")
+
+    {
+      // An account only knows its own slips, so this keeps one from counting for two households.
+      if owners.get_or_insert(slip.number, slip.household) != slip.household {
+        fail SlipProblem.number_reused
+      }
+
+      account.file(slip)
+    } catch problem {
+      fail Sheet.slips.invalid(line, "slip {slip.number} {problem.message}")
+    }
+  }
+}
+
+fn add_absences(edit accounts: Map<Text, Account>, text: Str) {
+  for (line, absence) in rows<Absence>(:absences, text) {
+    edit account = accounts.get(absence.household)
+      else fail Sheet.absences.invalid(line, "there's no household {absence.household}")
+    account.absences.push(absence)
+  }
+}

@@ -1,0 +1,82 @@
+import ./samples { day }
+
+// Valid sheets, with more rows at the end of one.
+fn sheets_with(sheet: Sheet, more: Str) -> Sheets {
+  var sheets = Sheets {
+    households: "id,name,tank_gallons,opened,opening_gallons,k_factor\nH1,Ames,200,2027-01-01,50,5\nH2,Bell,200,2027-01-01,50,5\n",
+    weather: "Date, High, Low\n2027-01-02, 30, 10\n2027-01-01, 40, 30\n",
+    slips: "number,household,delivered,received,gallons,fill\nS1,H1,2027-01-01,2027-01-02,100,partial\n",
+    absences: "household,first_day,last_day\n",
+  }
+
+  match sheet {
+    :households => sheets.households += more
+    :weather => sheets.weather += more
+    :slips => sheets.slips += more
+    :absences => sheets.absences += more
+  }
+
+  sheets
+}
+
+fn refusal(sheet: Sheet, row: Str) -> Text {
+  _ = parse(sheets_with(sheet, row)) catch e {
+    return if e.sheet == sheet { e.reason } else { "wrong sheet" }
+  }
+
+  "accepted"
+}
+
+test "rows may be unsorted, padded, blank or copies" {
+  records = parse(sheets_with(:slips, ",,,,,\n S1 ,H1,2027-01-01,2027-01-09,100.0,partial"))
+  expect records.weather.each_day(day(0), day(2)) == [30, 45]
+  expect records.accounts.map(account => account.slips.size) == [1, 0]
+}
+
+test "bad households are refused" {
+  expect refusal(:households, "H1,Cole,200,2027-01-01,50,5") == "line 4: H1 is listed twice"
+  expect refusal(:households, "H3,Cole,200,2027-01-01,201,5").contains("from 0 to tank_gallons")
+  expect refusal(:households, "H3,Cole,200,2027-01-01,50,0").contains("must be above 0")
+  expect refusal(:households, ",Cole,200,2027-01-01,50,5").contains("can't be blank")
+}
+
+test "bad weather is refused" {
+  expect refusal(:weather, "2027-01-01,40,30") == "line 4: 2027-01-01 is listed twice"
+  expect refusal(:weather, "2027-01-04,40,30")
+    == "line 4: there's a gap between 2027-01-02 and 2027-01-04"
+  expect refusal(:weather, "2027-01-03,30,40").contains("low is above high")
+  expect refusal(:weather, "2027-01-03,30,-9999").contains("-150")
+}
+
+test "bad slips and absences are refused" {
+  expect refusal(:slips, "S1,H2,2027-01-01,2027-01-02,100,partial")
+    == "line 3: slip S1 has the number of a different delivery"
+  expect refusal(:slips, "S2,H9,2027-01-01,2027-01-02,100,full")
+    == "line 3: there's no household H9"
+  expect refusal(:slips, "S2,H1,2027-01-02,2027-01-01,100,full").contains("before its delivery")
+  expect refusal(:slips, "S2,H1,2027-01-01,2027-01-01,100,").contains("fill")
+  expect refusal(:absences, "H9,2027-01-01,2027-01-02") == "line 2: there's no household H9"
+  expect refusal(:absences, "H1,2027-01-02,2027-01-01").contains("last_day is before first_day")
+}
+
+test "an empty file isn't taken for one with no rows" {
+  expect parse(Sheets { ..sheets_with(:slips, ""), slips: "" }) fails Invalid {
+    sheet: :slips,
+    reason: "has no column named number",
+  }
+}
+
+test "the weather has to run from every opening to the next round" {
+  records = parse(sheets_with(:slips, ""))
+  records.check_weather(Round { date: day(0), next: day(2) })
+  expect records.check_weather(Round { date: day(0), next: day(3) }) fails Invalid {
+    sheet: :weather,
+    ..,
+  }
+
+  early = parse(sheets_with(:households, "H3,Cole,200,2026-12-31,50,5"))
+  expect early.check_weather(Round { date: day(0), next: day(2) }) fails Invalid {
+    sheet: :weather,
+    reason: "has to begin by 2026-12-31, when H3 opens",
+  }
+}
