@@ -1,0 +1,67 @@
+// The text that `oil review` prints.
+import unicode
+import ./account { Account }
+import ./review { Comparison, Version }
+import ./round { Forecast, Round }
+
+pub fn text(accounts: [Account], comparisons: [Comparison], round: Round) -> Text {
+  older = comparisons.count(home => home.older.is_listed)
+  newer = comparisons.count(home => home.newer.is_listed)
+  both = comparisons.filter(home => home.older.is_listed and home.newer.is_listed)
+  var report = "Round of {round.date}, with the next on {round.next}\n"
+  report += "Of {comparisons.size.with_noun("household", "households")}, "
+  report += "the old version lists {older}, the new {newer}, and both {both.size}.\n"
+  report += section("Review list, most urgent first", review.review_list(comparisons, round))
+  report += section(
+    "On both delivery lists, and expected to last",
+    both.filter(home => not home.needs_review()),
+  )
+
+  unopened = accounts.filter(account => account.household.opened > round.date)
+  if not unopened.is_empty() {
+    report += "\nNot yet open: {unopened.map(account => account.household.id).join(", ")}\n"
+  }
+
+  report
+}
+
+fn section(title: Str, homes: [Comparison]) -> Text {
+  if homes.is_empty() { return "\n{title}: none\n" }
+  var rows: List<List<Text>> = [
+    [
+      "Household", "Old gal", "K", "Dry on", "List", "New gal", "K", "Dry on", "List",
+      "Left waiting", "Notes",
+    ],
+  ]
+  for home in homes {
+    var row: List<Text> = ["{home.household.id} {home.household.name}"]
+    row += cells(home.older) + cells(home.newer)
+    row.push(if home.is_expected_dry() { passed_over_by(home) } else { "" })
+    row.push(notes(home))
+    rows.push(row)
+  }
+
+  "\n{title}: {homes.size}\n"
+    + unicode.format_table(rows, [:left, :right, :right, :left, :left, :right, :right])
+}
+
+fn cells(forecast: Forecast) -> List<Text> {
+  [
+    "{forecast.gallons.to_int(:down)}",
+    "{forecast.k_factor}",
+    if forecast.dry_on is some(date) { "{date}" } else { "-" },
+    if forecast.is_listed { "yes" } else { "no" },
+  ]
+}
+
+pub fn passed_over_by(home: Comparison) -> Text {
+  match Version.all.filter(version => not home.forecast(version).is_listed) {
+    [] => ""
+    [version] => "by {version.label.upper_ascii()}"
+    else => "by BOTH"
+  }
+}
+
+pub fn notes(home: Comparison) -> Text {
+  home.circumstances.map(circumstance => circumstance.label).join(", ")
+}
