@@ -1,0 +1,46 @@
+test "a seed always gives the same winter" {
+  expect invent(1, 5).sheets == invent(1, 5).sheets
+  expect invent(1, 5).sheets != invent(2, 5).sheets
+}
+
+test "a winter has every kind of trouble" {
+  sheets = invent(1, 24).sheets
+  accounts = records.parse(sheets).accounts
+  slips = accounts.flat_map(account => account.slips.values())
+  expect slips.any(slip => slip.fill == :partial) and slips.any(slip => slip.fill == :full)
+  expect slips.any(slip => time.days_between(slip.delivered, slip.received) > 7)
+  expect sheets.slips.lines().size - 1 > slips.size
+  expect accounts.any(account => not account.absences.is_empty())
+}
+
+test "the records are valid, and account for the oil in the real tanks" (seed: Int) {
+  winter = invent(seed, 2)
+  office = records.parse(winter.sheets)
+  for round in rounds() { office.check_weather(round) }
+  for account in office.accounts {
+    days = winter.tanks[account.household.id]
+    slips = account.slips.values()
+    for at in 0..days.size - 1 {
+      var gallons = days[at].gallons
+      if slips.first_where(slip => slip.delivered == date_of(at)) is some(slip) {
+        gallons += slip.gallons
+        expect (slip.fill == :full) == (gallons == account.household.tank_gallons)
+      }
+
+      expect days[at + 1].gallons == max(gallons - days[at].wanted, 0)
+    }
+  }
+}
+
+test "whether a tank would run dry takes no account of the week's deliveries" {
+  days = [20, 14, 200, 194, 188, 182, 176].map(gallons => TrueDay {
+    gallons: Gallons(gallons),
+    wanted: 6,
+  })
+
+  var winter = invent(1, 1)
+  winter.tanks["H01"] = days
+  expect winter.dry_on("H01", rounds()[0]) == date_of(3)
+  winter.tanks["H01"][0].gallons = 42.1
+  expect winter.dry_on("H01", rounds()[0]) is none
+}
