@@ -24,6 +24,8 @@ pub data Household {
   k_factor: StartingKFactor,
 } where 0 <= opening_gallons <= tank_gallons, "opening_gallons must be from 0 to tank_gallons"
 
+pub fn Household.label(self) -> Text { "{@id} {@name}" }
+
 pub type Fill = full | partial
 
 pub data Slip {

@@ -4,13 +4,24 @@ import io
 import system
 import time { Date }
 import ./records { Sheet, Sheets }
+import ./replay
+import ./replay_report
 import ./review
 import ./review_report
 import ./round { Round }
+import ./winter
 
 // Compares whom the old and the new heating oil forecasters would put on the delivery list.
 type Command =
+  | replay(Invention)  // run an invented winter through both, and show who is left waiting
   | review(folder: cli.File, Review)  // compare their lists for one round, from a folder of records
+
+data Invention {
+  seed: Int = 1,                    // which winter to invent
+  households: HouseholdCount = 24,  // how many households it has
+}
+
+type HouseholdCount = Int where 1 <= it <= 1_000_000
 
 data Review {
   on: Date,     // the day of this round
@@ -46,6 +57,8 @@ fn run_review(folder: Path, options: Review) -> Text {
 
 fn run(command: Command) -> Text {
   match command {
+    :replay(options) =>
+      replay_report.text(replay.run(winter.invent(options.seed, options.households)))
     :review(folder, options) => run_review(folder.path(), options)
   }
 }

@@ -56,3 +56,11 @@ test "nothing is listed from bad dates or bad records" with scenarios {
       == refused(1, "slips.csv: line 6: slip S9 is for more oil than the tank holds")
   })
 }
+
+test "a winter is replayed" with scenarios {
+  with_example(() => {
+    replayed = run_command("replay")
+    expect replayed.exit_code == 0 and replayed.stdout.contains("by OLD")
+    expect run_command("replay --households 0").exit_code == 2
+  })
+}

@@ -34,7 +34,7 @@ fn section(title: Str, homes: [Comparison]) -> Text {
     ],
   ]
   for home in homes {
-    var row: List<Text> = ["{home.household.id} {home.household.name}"]
+    var row: List<Text> = [home.household.label()]
     row += cells(home.older) + cells(home.newer)
     row.push(if home.is_expected_dry() { passed_over_by(home) } else { "" })
     row.push(notes(home))

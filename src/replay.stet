@@ -1,0 +1,48 @@
+// Runs every round of an invented winter through both versions, and judges their lists by the real
+// tanks.
+import time { Date }
+import ./records
+import ./review { Comparison, Version }
+import ./round { Round }
+import ./winter { Winter }
+
+// A household that would really have run dry before the next round, without a delivery.
+pub data Need { home: Comparison, dry_on: Date }
+
+pub fn Need.is_left_waiting_by(self, version: Version) -> Bool {
+  not @home.forecast(version).is_listed
+}
+
+pub data Outcome {
+  round: Round,
+  degree_days: Int,
+  listed_by_older: Size,
+  listed_by_newer: Size,
+  reviewed: Size,
+  needs: List<Need>,
+}
+
+pub fn Outcome.left_waiting_by(self, version: Version) -> Size {
+  @needs.count(need => need.is_left_waiting_by(version))
+}
+
+pub fn run(invented: Winter) -> List<Outcome> {
+  office = records.parse(invented.sheets) catch _ {
+    panic("an invented winter's records are valid")
+  }
+
+  winter.rounds().map(round => {
+    comparisons = review.compare_all(office.accounts, office.weather, round)
+    Outcome {
+      round,
+      degree_days: office.weather.each_day(round.date, round.next).sum(),
+      listed_by_older: comparisons.count(home => home.older.is_listed),
+      listed_by_newer: comparisons.count(home => home.newer.is_listed),
+      reviewed: review.review_list(comparisons, round).size,
+      needs: comparisons.filter_map(home => Need {
+        home,
+        dry_on: try invented.dry_on(home.household.id, round),
+      }),
+    }
+  })
+}
