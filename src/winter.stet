@@ -89,6 +89,7 @@ data Home {
   absence: Absence?,
   k_factor: KFactor,
   setback: Int,
+  firewood_ends: Date?,  // From then on the home burns half as much oil again.
   rings_at: Gallons,
   partial_chance: F64,
   late_chance: F64,
@@ -118,6 +119,7 @@ fn invent_home(edit rng: Rng, index: Size) -> Home {
     absence: if rng.chance(0.25) { absence } else { none },
     k_factor,
     setback: rng.between(6, 16),
+    firewood_ends: if rng.chance(0.15) { date_of(rng.between(50, 110)) } else { none },
     rings_at: Gallons(tank * rng.between(15, 35) / 100),
     partial_chance: if is_short_of_money { 0.75 } else { 0.05 },
     late_chance: if rng.chance(0.25) { 0.7 } else { 0.05 },
@@ -152,7 +154,8 @@ fn Home.wanted_on(self, row: WeatherRow, edit rng: Rng) -> Gallons {
   is_away = @absence is some(away) and away.first_day <= row.date <= away.last_day
   indoors = if is_away { 65 - @setback } else { 65 }
   cold = max(2 * indoors - row.high - row.low, 0) / 2
-  Gallons(cold * rng.between(85, 115)).div(@k_factor.units, :half_up)
+  percent = if @firewood_ends is some(end) and row.date >= end { 150 } else { 100 }
+  Gallons(cold * (percent + rng.between(-15, 15))).div(@k_factor.units, :half_up)
 }
 
 fn Home.deliver(self, day: Int, room: Gallons, edit slips: List<Slip>, edit rng: Rng) -> Gallons {

@@ -32,6 +32,14 @@ test "the records are valid, and account for the oil in the real tanks" (seed: I
   }
 }
 
+test "a home burns more oil once its firewood is gone" (seed: Int) {
+  var rng = random.new(seed)
+  home = Home { ..invent_home(edit rng, 0), absence: none, firewood_ends: date_of(1) }
+  with_wood = home.wanted_on(WeatherRow { date: date_of(0), high: 20, low: 10 }, edit rng)
+  without_wood = home.wanted_on(WeatherRow { date: date_of(1), high: 20, low: 10 }, edit rng)
+  expect without_wood > with_wood
+}
+
 test "whether a tank would run dry takes no account of the week's deliveries" {
   days = [20, 14, 200, 194, 188, 182, 176].map(gallons => TrueDay {
     gallons: Gallons(gallons),
