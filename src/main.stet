@@ -1,5 +1,6 @@
 // The command line, the files and the exit codes. No other module touches them.
 import cli
+import file_trees
 import io
 import system
 import time { Date }
@@ -14,6 +15,7 @@ import ./winter
 // Compares whom the old and the new heating oil forecasters would put on the delivery list.
 type Command =
   | replay(Invention)  // run an invented winter through both, and show who is left waiting
+  | invent(folder: cli.File, Invention)  // save an invented winter's records in a new folder
   | review(folder: cli.File, Review)  // compare their lists for one round, from a folder of records
 
 data Invention {
@@ -32,8 +34,22 @@ Command is cli.Cli
 Review is cli.Cli { on as "--on DATE", next as "--next DATE" }
 
 data BadRound {}
+data Unsaved { message: Text }
 
 fn read_sheet(folder: Path, sheet: Sheet) -> Text { io.read_text("{folder}/{sheet.file_name()}") }
+
+// The folder appears whole or not at all, and never replaces one that's there.
+fn save_sheets(folder: Path, sheets: Sheets) {
+  file_trees.save_tree_with(
+    folder,
+    system.TreeOptions { max_total_bytes: system.no_limit, mode: 0o666 },
+    (edit tree) => {
+      for sheet in Sheet.all {
+        tree.add_file(sheet.file_name(), add => add(sheets.text_of(sheet)))
+      }
+    },
+  )
+}
 
 fn run_review(folder: Path, options: Review) -> Text {
   next = (options.next else options.on.plus_days(7)) else fail BadRound {}
@@ -59,6 +75,13 @@ fn run(command: Command) -> Text {
   match command {
     :replay(options) =>
       replay_report.text(replay.run(winter.invent(options.seed, options.households)))
+    :invent(folder, options) => {
+      save_sheets(folder.path(), winter.invent(options.seed, options.households).sheets) catch e {
+        fail Unsaved { message: "can't make {folder}: {e}" }
+      }
+
+      ""
+    }
     :review(folder, options) => run_review(folder.path(), options)
   }
 }
@@ -73,7 +96,8 @@ fn main() -> u8 {
     return match e {
       records.Invalid(invalid) => complain(1, "{invalid.sheet.file_name()}: {invalid.reason}")
       BadRound(_) => complain(2, "the next round has to be on a date after --on")
-      io.Error(error) => complain(2, "{error}")
+      io.Error(unread) => complain(2, "{unread}")
+      Unsaved(unsaved) => complain(3, unsaved.message)
     }
   }
 

@@ -64,3 +64,12 @@ test "a winter is replayed" with scenarios {
     expect run_command("replay --households 0").exit_code == 2
   })
 }
+
+test "invented records can be reviewed, and never replace real ones" with scenarios {
+  with_example(() => {
+    expect run_command("invent winter --households 5") == CommandResult {}
+    expect run_command("review winter --on 2027-01-25").stdout.contains("Of 5 households")
+    expect run_command("invent example") == refused(3, "can't make example: it already exists")
+    expect run_command("review example --on 2027-01-11").stdout == expected_review.utf8_lossy()
+  })
+}

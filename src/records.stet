@@ -13,6 +13,15 @@ pub fn Sheet.file_name(self) -> Text { "{@name}.csv" }
 // The text of each file.
 pub data Sheets { households: Text, weather: Text, slips: Text, absences: Text }
 
+pub fn Sheets.text_of(self, sheet: Sheet) -> Str {
+  match sheet {
+    :households => @households
+    :weather => @weather
+    :slips => @slips
+    :absences => @absences
+  }
+}
+
 pub data WeatherRow { date: Date, high: Fahrenheit, low: Fahrenheit }
   where low <= high, "low is above high"
 

@@ -5,3 +5,10 @@ project=$(dirname "$0")/..
 
 "$PROGRAM" review "$project/example" --on 2027-01-11 > review
 diff "$project/test/review.out" review
+
+# A large office's saved winter gives the same review list as its replay does.
+"$PROGRAM" invent winter --households 20000
+"$PROGRAM" review winter --on 2027-01-25 > review
+"$PROGRAM" replay --households 20000 > replay
+reviewed=$(awk '$1 == "2027-01-25" { print $5; exit }' replay)
+grep -qx "Review list, most urgent first: $reviewed" review
