@@ -14,3 +14,18 @@
 4. The new version never leaves a household off its list while expecting it to run dry.
 5. No household is credited with oil that the records don't show.
 6. Both versions work from the same weather totals, which are the C module's.
+
+## Other rules
+The new version:
+- A day's deliveries come before its burn. If any of them is `full`, the tank is full.
+- If a partial delivery wouldn't have fit, the estimate was too high. The level becomes just the oil
+  delivered that day, and at most nine tenths of the tank.
+- A day away counts 10 fewer degree days. Days from the round on don't, since people come home early.
+- The rate is the oil burned between two known levels (the opening reading, or a fill), over the
+  degree days between them. It runs to the last fill, from the latest known level that's at least
+  1,500 degree days earlier, or else from the opening.
+- If that's under 300 degree days, the starting K-factor makes up the rest. The rate is never below
+  half the starting one. A home that's never filled keeps its starting rate.
+- Each day's burn is rounded up to a tenth of a gallon. A tank is dry on a day that it ends at 0.
+- A household is listed if its level at the next round would be under its reserve. That's a tenth of
+  the tank, plus the lesser of a quarter tank and 15% of the burn since the last known level.
