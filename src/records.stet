@@ -125,7 +125,9 @@ fn parse_weather(text: Str) -> Weather {
 
 fn add_slips(edit accounts: Map<Text, Account>, text: Str) {
   var owners = Map<Text, Text>()
-  for (line, slip) in rows<Slip>(:slips, text) {
+  for (line, row) in rows<Slip>(:slips, text) {
+    // A copy that was typed as s101 is still slip S101.
+    slip = Slip { ..row, number: row.number.upper_ascii() }
     edit account = accounts.get(slip.household)
       else fail Sheet.slips.invalid(line, "there's no household {slip.household}")
 

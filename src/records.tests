@@ -33,6 +33,11 @@ test "rows may be unsorted, padded, blank or copies" {
   expect records.accounts.map(account => account.slips.size) == [1, 0]
 }
 
+test "a copy in lower case counts once" {
+  records = parse(sheets_with(:slips, "s1,H1,2027-01-01,2027-01-09,100,partial"))
+  expect records.accounts[0].slips.size == 1
+}
+
 test "bad households are refused" {
   expect refusal(:households, "H1,Cole,200,2027-01-01,50,5") == "line 4: H1 is listed twice"
   expect refusal(:households, "H3,Cole,200,2027-01-01,201,5").contains("from 0 to tank_gallons")
