@@ -34,8 +34,9 @@ test "the example is reviewed" with scenarios {
 
 test "a household that isn't open yet is named" with scenarios {
   with_example(() => {
-    write_file("example/households.csv", concat([households, "H7,Gray,250,2072-01-01,10,5\n"]))
-    expect run_command("review example --on 2027-01-11").stdout.ends_with("Not yet open: H7\n")
+    write_file("example/households.csv", concat([households, "H7,Gray\x1b,250,2072-01-01,10,5\n"]))
+    expect run_command("review example --on 2027-01-11").stdout
+      .ends_with("Not yet open\nH7 Gray\u{fffd}  opens 2072-01-01\n")
   })
 }
 

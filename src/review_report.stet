@@ -19,7 +19,12 @@ pub fn text(accounts: [Account], comparisons: [Comparison], round: Round) -> Tex
 
   unopened = accounts.filter(account => account.household.opened > round.date)
   if not unopened.is_empty() {
-    report += "\nNot yet open: {unopened.map(account => account.household.id).join(", ")}\n"
+    var rows = List<List<Text>>()
+    for account in unopened {
+      rows.push([account.household.label(), "opens {account.household.opened}"])
+    }
+
+    report += "\nNot yet open\n" + unicode.format_table(rows, [])
   }
 
   report
