@@ -10,7 +10,8 @@ pub fn Rate.burn(self, cold: Size) -> Gallons {
   claim result >= 0
   claim 0 <= result.units * @degree_days - @gallons.units * cold < @degree_days
 
-  Gallons.units((@gallons.units * cold).ceil_div(@degree_days))
+  @gallons.mul_div(cold, @degree_days, :up)
+    else panic("the ranges on the records keep a burn in range")
 }
 
 pub fn Rate.k_factor(self) -> KFactor { KFactor(@degree_days * 10).div(@gallons.units, :half_up) }

@@ -39,3 +39,8 @@ test "an absence isn't mistaken for thrift" {
   expect learn(account.household, diary.write(account, steady_cold(), week_from(40))).k_factor()
     == 5
 }
+
+test "an absurd rate over an absurd span doesn't overflow" {
+  expect Rate { gallons: 3_000_000_000, degree_days: 300 }.burn(800_000_000)
+    == 8_000_000_000_000_000
+}
