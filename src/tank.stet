@@ -5,7 +5,7 @@ import ./learning { Rate }
 
 // Whether a delivery that didn't fill the tank would have done so by our estimate, which shows that
 // the estimate was too high.
-pub fn is_refuted(level: Gallons, day: Day, capacity: Volume) -> Bool {
+fn is_refuted(level: Gallons, day: Day, capacity: Volume) -> Bool {
   not day.is_filled and day.delivered > 0 and level + day.delivered >= capacity
 }
 
