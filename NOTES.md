@@ -5,7 +5,10 @@
   since those faults are why it's being replaced. It takes every delivery for a fill, made on the
   day that its slip arrived. It's still given each slip only once.
 - What is "left waiting"? We take it to mean that a version keeps a household off a round's delivery
-  list, though without a delivery its tank would be dry before the next round.
+  list, though without a delivery its tank would be dry before the next round. `replay` goes by
+  the invented tanks. `review` can't see real ones, so it goes by what either version expects.
+- Should each version's lists drive the invented deliveries? We assume not, so that both are asked
+  about the same records. A household can therefore be listed, or missed, several rounds running.
 
 ## Rules that must always hold
 1. A partial delivery is never treated as a full tank.
@@ -29,3 +32,18 @@ The new version:
 - Each day's burn is rounded up to a tenth of a gallon. A tank is dry on a day that it ends at 0.
 - A household is listed if its level at the next round would be under its reserve. That's a tenth of
   the tank, plus the lesser of a quarter tank and 15% of the burn since the last known level.
+
+Both versions:
+- A round knows the slips received on or before its date. The trucks have no limit on stops.
+- The review list also has every household that's on just one version's delivery list. It's in order
+  of the earlier dry date, and then the lower level.
+- A household that opens after the round is named at the end, and not forecast.
+- In a replay, the week's real weather serves as its forecast.
+
+The records:
+- Slip numbers are shared by the whole office, and their case is ignored. A copy may differ only in
+  `received`, and the earliest counts.
+- One bad row refuses the run. That includes a slip that reuses a number, is dated before its
+  household opens or is for more than the tank holds, and a gap in the weather.
+- Gallons have at most one decimal place, and a K-factor two. Tanks go up to 100,000 gallons,
+  K-factors to 1,000, and temperatures from -150 to 150 °F.
