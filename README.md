@@ -53,8 +53,8 @@ The exit code is 1 for invalid records, 2 for a bad option or a file that can't 
 the output can't be written.
 
 ## What's proved
-- In the new version, only a slip marked `full` fills a tank. A day's partial deliveries leave the
-  estimate below full, and raise it by no more than their gallons.
+- In the new version, only a slip marked `full` fills a tank. On any other day, partial deliveries
+  leave the estimate below full, and raise it by no more than their gallons.
 - A household's account holds each slip number once. In the days that the new version works from,
   each slip that has arrived counts once, on its delivery date.
 - Every open account is compared. A household is on the review list if either version expects it to
@@ -62,7 +62,7 @@ the output can't be written.
 - The new version lists every household that it expects to run dry, or thinks is dry already.
 
 ## What's only tested or checked
-The learned rate, the dry date and the reserve are tested against a plain model. Reading the files
-(which includes refusing one slip number for two households), the invented winter, the replay and the
-printed tables are tested. So is the C module, of which nothing is proved. Its answers are checked on
-every call: the totals never fall, and a level fits its tank.
+The whole new forecast, with its learned rate, dry date and reserve, is tested against a plain
+model. Reading the files (which includes refusing one slip number for two households), the invented
+winter, the replay and the printed tables are tested. So is the C module, of which nothing is
+proved. Its answers are checked on every call: the totals never fall, and a level fits its tank.
