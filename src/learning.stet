@@ -47,13 +47,15 @@ fn marks(household: Household, days: [Day]) -> List<Mark> {
 }
 
 pub fn learn(household: Household, days: [Day]) -> Rate {
+  start = starting_rate(household)
   known = marks(household, days)
+  if known.size == 1 { return start }
+
   latest = known[known.size - 1]
   earlier = known.last_where(mark => latest.cold - mark.cold >= memory) else known[0]
   cold = latest.cold - earlier.cold
 
   // A few mild days say little, so the starting rate makes up the evidence that's missing.
-  start = starting_rate(household)
   degree_days = max(cold, least_evidence)
   gallons = latest.burned - earlier.burned + start.burn(degree_days - cold)
 

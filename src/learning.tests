@@ -19,6 +19,13 @@ test "a partial delivery counts toward the next fill, and isn't taken for one" {
   expect learned(200, [slip(1, 20, 50, :partial), slip(2, 30, 175, :full)]) == 4
 }
 
+test "a home that's never filled keeps its starting K-factor exactly" {
+  account = account_with(200, [slip(1, 20, 50, :partial)])
+  household = Household { ..account.household, k_factor: each(0.01, 7, 700, 1000) }
+  days = diary.write(account, steady_cold(), week_from(100))
+  expect learn(household, days).k_factor() == household.k_factor
+}
+
 test "old habits are forgotten" {
   expect learned(200, [slip(1, 10, 190, :full), slip(2, 35, 125, :full), slip(3, 60, 125, :full)])
     == 6
