@@ -41,8 +41,8 @@ Both versions:
 - In a replay, the week's real weather serves as its forecast.
 
 The records:
-- Slip numbers are shared by the whole office, and their case is ignored. A copy may differ only in
-  `received`, and the earliest counts.
+- Slip numbers are shared by the whole office. Their case is ignored, in any alphabet, and so is any
+  kind of space around them. A copy may differ only in `received`, and the earliest counts.
 - One bad row refuses the run. That includes a slip that reuses a number, is dated before its
   household opens or is for more than the tank holds, and a gap in the weather.
 - Gallons have at most one decimal place, and a K-factor two. Tanks go up to 100,000 gallons,

@@ -1,7 +1,8 @@
 // The office's four CSV files, and the checks that they have to pass.
 import csv
 import time { Date }
-import ./account { Absence, Account, Household, Slip, SlipProblem }
+import unicode
+import ./account { Absence, Account, Household, Id, Slip, SlipProblem }
 import ./legacy { Fahrenheit, Temperatures }
 import ./round { Round }
 import ./weather { Weather }
@@ -123,11 +124,14 @@ fn parse_weather(text: Str) -> Weather {
   Weather(first.date, days.map(((_, row)) => Temperatures { high: row.high, low: row.low }))
 }
 
+// A copy that was typed as s101, or pasted with a no-break space after it, is still slip S101.
+fn slip_number(typed: Str) -> Id? { Id.of(unicode.upper(unicode.name_key(typed))) }
+
 fn add_slips(edit accounts: Map<Text, Account>, text: Str) {
   var owners = Map<Text, Text>()
   for (line, row) in rows<Slip>(:slips, text) {
-    // A copy that was typed as s101 is still slip S101.
-    slip = Slip { ..row, number: row.number.upper_ascii() }
+    number = slip_number(row.number) else fail Sheet.slips.invalid(line, "the number is blank")
+    slip = Slip { ..row, number }
     edit account = accounts.get(slip.household)
       else fail Sheet.slips.invalid(line, "there's no household {slip.household}")
 

@@ -38,6 +38,14 @@ test "a copy in lower case counts once" {
   expect records.accounts[0].slips.size == 1
 }
 
+test "a copy counts once, whatever its alphabet or the spaces around it" {
+  delivery = "H2,2027-01-01,2027-01-09,100,partial"
+  retyped = each("é7", "E\u{301}7", "É7\u{a0}")
+  records = parse(sheets_with(:slips, "É7,{delivery}\n{retyped},{delivery}"))
+  expect records.accounts[1].slips.keys() == ["É7"]
+  expect refusal(:slips, "\u{a0},{delivery}") == "line 3: the number is blank"
+}
+
 test "bad households are refused" {
   expect refusal(:households, "H1,Cole,200,2027-01-01,50,5") == "line 4: H1 is listed twice"
   expect refusal(:households, "H3,Cole,200,2027-01-01,201,5").contains("from 0 to tank_gallons")
