@@ -1,35 +1,18 @@
 // Checks the whole new forecast against a plain one, which is written from the rules in NOTES.md
-// and calls none of the code. All its oil is in tenths of a gallon.
-import ./account { Fill, Gallons }
+// and calls none of the code.
+import random
+import ./account { Gallons, KFactor }
+import ./cases { Case, Delivery }
 import ./new_version
-import ./samples { absence, account_with, day, slip, weather_of, week_from }
+import ./round { Forecast }
 
-const capacity = 2000
-
-type DayNumber = Int where 0 <= it < 90
-type Delay = Int where 0 <= it < 20
-type Tenths = Int where 1 <= it <= capacity
-type Cold = Int where 0 <= it <= 70
-
-data Delivery { on: DayNumber, delay: Delay, copy_delay: Delay?, tenths: Tenths, fill: Fill }
-
-data Case {
-  opening: Tenths,
-  deliveries: List<Delivery>,
-  absences: List<(DayNumber, Delay)>,
-  pattern: [Cold; 3],
-  today: DayNumber,
-}
-
-fn Case.known(self) -> List<Delivery> {
-  @deliveries.filter(one => one.on + min(one.delay, one.copy_delay else one.delay) <= @today)
-}
+fn Case.known(self) -> List<Delivery> { @deliveries.filter(one => one.arrival() <= @today) }
 
 fn Case.cold(self, start: Int, end: Int) -> Int {
   var total = 0
   for number in start..end {
     is_away = number < @today and @absences.any(((first, more)) => first <= number <= first + more)
-    total += max(@pattern[number % 3] - if is_away { 10 } else { 0 }, 0)
+    total += max(@outdoors(number) - if is_away { 10 } else { 0 }, 0)
   }
 
   total
@@ -41,22 +24,24 @@ fn Case.last_fill(self, is_wanted: fn(Int) -> Bool) -> Int? {
 
 // Returns some oil, and the degree days that it lasts.
 fn Case.rate(self) -> (Int, Int) {
-  end = @last_fill(_ => true) else return (2, 1)
+  end = @last_fill(_ => true) else return (1000, @k_factor)
   start = @last_fill(on => @cold(on, end) >= 1500)
-  var burned = @known().sum(one => if (start else -1) < one.on <= end { one.tenths } else { 0 })
-  if start is none { burned -= capacity - @opening }
+  var burned = @known().sum(one => if (start else -1) < one.on <= end { @oil(one) } else { 0 })
+  if start is none { burned -= @capacity - @opening() }
   cold = @cold(start else 0, end)
   missing = max(300 - cold, 0)
-  (max(burned + 2 * missing, cold + missing), cold + missing)
+  slowest = (500 * (cold + missing)).ceil_div(@k_factor)
+  (max(burned + (1000 * missing).ceil_div(@k_factor), slowest), cold + missing)
 }
 
-test "the new forecast agrees with a plain model" (case: Case) {
+pub fn newer(case: Case) -> Forecast {
   (oil, lasts) = case.rate()
-  var level = Int(case.opening), level_today = 0
+  capacity = case.capacity
+  var level = case.opening(), level_today = 0
   var dry_on: Int? = none
-  for number in 0..case.today + 7 {
+  for number in 0..case.next() {
     deliveries = case.known().filter(one => one.on == number)
-    added = deliveries.sum(one => one.tenths)
+    added = deliveries.sum(one => case.oil(one))
     level += added
     if added > 0 and level >= capacity { level = min(added, capacity * 9 / 10) }
     if deliveries.any(one => one.fill == :full) { level = capacity }
@@ -65,21 +50,24 @@ test "the new forecast agrees with a plain model" (case: Case) {
     if level == 0 and number >= case.today and dry_on is none { dry_on = number }
   }
 
-  unsure = (case.cold(case.last_fill(_ => true) else 0, case.today + 7) * oil).ceil_div(lasts)
-  reserve = capacity / 10 + min((unsure * 15).ceil_div(100), capacity / 4)
-
-  var account = account_with(Gallons.units(case.opening), [])
-  account.absences = case.absences.map(((first, more)) => absence(first, first + more))
-  for number, one in case.deliveries {
-    for delay in [one.delay, one.copy_delay else one.delay] {
-      account.file(slip(number, one.on, Gallons.units(one.tenths), one.fill, delay))
-    }
+  unsure = (case.cold(case.last_fill(_ => true) else 0, case.next()) * oil).ceil_div(lasts)
+  reserve = capacity.ceil_div(10) + min((unsure * 15).ceil_div(100), capacity.ceil_div(4))
+  Forecast {
+    gallons: Gallons.units(level_today),
+    k_factor: KFactor.units((2000 * lasts + oil) / (2 * oil)),
+    dry_on: dry_on.map(number => case.date(number)),
+    is_listed: level < reserve,
   }
+}
 
-  weather = weather_of(List.filled_by(100, number => Int(case.pattern[number % 3])))
-  found = new_version.forecast(account, weather, week_from(case.today))
-  expect found.gallons.units == level_today
-  expect found.k_factor.units == (2000 * lasts + oil) / (2 * oil)
-  expect found.dry_on == dry_on.map(number => day(number))
-  expect found.is_listed == (level < reserve)
+test "the new forecast agrees with a plain model" (case: Case) {
+  expect new_version.forecast(case.account(), case.weather(), case.round()) == newer(case)
+}
+
+test "the new forecast agrees with a plain model for ordinary homes" {
+  var rng = random.new(1)
+  for _ in 0..1000 {
+    case = cases.ordinary(edit rng)
+    expect new_version.forecast(case.account(), case.weather(), case.round()) == newer(case)
+  }
 }

@@ -1,0 +1,111 @@
+// One household's records at one round, as plain numbers, for the models to work from. Oil is in
+// tenths of a gallon, a K-factor is in hundredths, and day 0 is the one on which the household
+// opens.
+import random { Rng }
+import time { Date }
+import ./account { Absence, Account, Fill, Gallons, Household, KFactor, Slip }
+import ./round { Round }
+import ./samples { day, weather_of }
+import ./weather { Weather }
+
+pub type DayNumber = Int where 0 <= it < 90
+pub type Delay = Int where 0 <= it < 20
+pub type RoundLength = Int where 1 <= it <= 60
+pub type Capacity = Int where 1 <= it <= 1_000_000
+pub type Hundredths = Int where 1 <= it <= 100_000
+pub type Cold = Int where 0 <= it <= 70
+
+// So many two-thousandths of the tank, which lets any amount go with any tank.
+pub type Share = Int where 0 <= it <= 2000
+
+// The weather repeats these degree days.
+pub type Pattern = List<Cold> where it.size > 0
+
+pub data Delivery { on: DayNumber, delay: Delay, copy_delay: Delay?, share: Share, fill: Fill }
+
+pub fn Delivery.arrival(self) -> Int { @on + min(@delay, @copy_delay else @delay) }
+
+pub data Case {
+  capacity: Capacity,
+  opening_share: Share,
+  k_factor: Hundredths,
+  lead: Delay,  // the days of weather before the opening
+  deliveries: List<Delivery>,
+  absences: List<(DayNumber, Delay)>,
+  pattern: Pattern,
+  today: DayNumber,
+  round_length: RoundLength,
+}
+
+pub fn Case.opening(self) -> Int { @capacity * @opening_share / 2000 }
+pub fn Case.oil(self, delivery: Delivery) -> Int { max(@capacity * delivery.share / 2000, 1) }
+pub fn Case.next(self) -> Int { @today + @round_length }
+pub fn Case.date(self, number: Int) -> Date { day(@lead + number) }
+pub fn Case.outdoors(self, number: Int) -> Int { @pattern[(@lead + number) % @pattern.size] }
+
+// Generated cases favor the extremes, so this draws one that could be a real home's.
+pub fn ordinary(edit rng: Rng) -> Case {
+  var deliveries = List<Delivery>()
+  for _ in 0..rng.below(9) {
+    deliveries.push(Delivery {
+      on: rng.below(90),
+      delay: rng.below(20),
+      copy_delay: if rng.chance(0.3) { rng.below(20) } else { none },
+      share: rng.between(100, 1600),
+      fill: if rng.chance(0.5) { :full } else { :partial },
+    })
+  }
+
+  Case {
+    capacity: rng.between(1000, 5000),
+    opening_share: rng.between(0, 2000),
+    k_factor: rng.between(300, 1200),
+    lead: rng.below(20),
+    deliveries,
+    absences: List.filled_by(rng.below(3), _ => (DayNumber(rng.below(90)), Delay(rng.below(20)))),
+    pattern: List.filled_by(rng.between(1, 40), _ => Cold(rng.between(0, 70))),
+    today: rng.below(90),
+    round_length: rng.between(1, 60),
+  }
+}
+
+// The rest turn a case into what the program takes.
+pub fn Case.round(self) -> Round { Round { date: @date(@today), next: @date(@next()) } }
+
+pub fn Case.weather(self) -> Weather {
+  weather_of(List.filled_by(@lead + @next(), number => @outdoors(number - @lead)))
+}
+
+pub fn Case.account(self) -> Account {
+  var account = Account(Household {
+    id: "H1",
+    name: "Ames",
+    tank_gallons: Gallons.units(@capacity),
+    opened: @date(0),
+    opening_gallons: Gallons.units(@opening()),
+    k_factor: KFactor.units(@k_factor),
+  })
+
+  for (first, more) in @absences {
+    account.absences.push(Absence {
+      household: "H1",
+      first_day: @date(first),
+      last_day: @date(first + more),
+    })
+  }
+
+  for number, one in @deliveries {
+    for delay in [one.delay, one.copy_delay else one.delay] {
+      account.file(Slip {
+        number: "S{number.zero_pad(4)}",
+        household: "H1",
+        delivered: @date(one.on),
+        received: @date(one.on + delay),
+        gallons: Gallons.units(@oil(one)),
+        fill: one.fill,
+      })
+    }
+  }
+
+  account
+}
