@@ -33,6 +33,12 @@ The new version:
 - A household is listed if its level at the next round would be under its reserve. That's a tenth of
   the tank, plus the lesser of a quarter tank and 15% of the burn since the last known level.
 
+The old version:
+- Slips that arrive on one day are posted in order of delivery, and then of number. It learns only
+  from the first of them.
+- Each posting moves the K-factor halfway to what the slip shows, which it takes to be no less than
+  half of the K-factor so far, and no more than double.
+
 Both versions:
 - A round knows the slips received on or before its date. The trucks have no limit on stops.
 - The review list also has every household that's on just one version's delivery list. It's in order

@@ -1,9 +1,10 @@
-// Checks the whole new forecast against a plain one, which is written from the rules in NOTES.md
-// and calls none of the code.
+// Checks each version's whole forecast against a plain one, which is written from the rules in
+// NOTES.md and legacy/oilcast.h, and calls none of the code.
 import random
 import ./account { Gallons, KFactor }
 import ./cases { Case, Delivery }
 import ./new_version
+import ./old_version
 import ./round { Forecast }
 
 fn Case.known(self) -> List<Delivery> { @deliveries.filter(one => one.arrival() <= @today) }
@@ -60,14 +61,47 @@ pub fn newer(case: Case) -> Forecast {
   }
 }
 
-test "the new forecast agrees with a plain model" (case: Case) {
-  expect new_version.forecast(case.account(), case.weather(), case.round()) == newer(case)
+// Lives through the days as the office did, and posts each slip on the morning that it arrives.
+pub fn older(case: Case) -> Forecast {
+  var level = case.opening(), k_factor = Int(case.k_factor), cold_since = 0
+  for number in 0..=case.today {
+    for one in case.deliveries.filter(one => one.arrival() == number).sorted_by(one => one.on) {
+      if cold_since > 0 {
+        seen = (cold_since * 1000 / case.oil(one)).clamp(k_factor / 2, k_factor * 2)
+        k_factor = (k_factor + seen).ceil_div(2)
+      }
+
+      level = case.capacity
+      cold_since = 0
+    }
+
+    if number < case.today { cold_since += case.outdoors(number) }
+  }
+
+  level_today = max(level - cold_since * 1000 / k_factor, 0)
+  var dry_on: Int? = none
+  for number in case.today..case.next() {
+    cold_since += case.outdoors(number)
+    if cold_since >= level * k_factor / 1000 and dry_on is none { dry_on = number }
+  }
+
+  Forecast {
+    gallons: Gallons.units(level_today),
+    k_factor: KFactor.units(k_factor),
+    dry_on: dry_on.map(number => case.date(number)),
+    is_listed: level_today * 4 <= case.capacity,
+  }
 }
 
-test "the new forecast agrees with a plain model for ordinary homes" {
+fn check(case: Case) {
+  (account, weather, round) = (case.account(), case.weather(), case.round())
+  expect new_version.forecast(account, weather, round) == newer(case)
+  expect old_version.forecast(account, weather, round) == older(case)
+}
+
+test "each forecast agrees with its plain model" (case: Case) { check(case) }
+
+test "each forecast agrees with its plain model for ordinary homes" {
   var rng = random.new(1)
-  for _ in 0..1000 {
-    case = cases.ordinary(edit rng)
-    expect new_version.forecast(case.account(), case.weather(), case.round()) == newer(case)
-  }
+  for _ in 0..1000 { check(cases.ordinary(edit rng)) }
 }

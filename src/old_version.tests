@@ -1,5 +1,6 @@
 // These tests call the real C code, and pin down its faults as well as its arithmetic.
 import ./account { Gallons, Slip }
+import ./cases { Case }
 import ./samples { account_with, day, slip, steady_cold, weather_of, week_from }
 
 fn on_day(number: Int, opening_gallons: Gallons, slips: [Slip]) -> Forecast {
@@ -29,6 +30,31 @@ test "it posts a late slip on the day that it arrives" {
   late = slip(1, 10, 120, :full, days_late: 10)
   expect on_day(19, 200, [late]).gallons == 86
   expect on_day(20, 200, [late]).gallons == 200
+}
+
+test "it posts slips in order of arrival, and not of delivery" {
+  overtaken = [slip(1, 5, 100, :full, days_late: 15), slip(2, 10, 50, :full)]
+  expect on_day(20, 200, overtaken)
+    == Forecast { gallons: 200, k_factor: 4.25, dry_on: none, is_listed: false }
+}
+
+test "of slips that arrive together, it learns from the earliest delivery, then the lowest number" {
+  expect on_day(20, 200, [slip(1, 20, 100, :full), slip(2, 5, 150, :full, 15)]).k_factor == 4.5
+  expect on_day(20, 200, [slip(2, 20, 100, :full), slip(1, 20, 150, :full)]).k_factor == 4.5
+}
+
+// Otherwise the C could think a tank empty, and still give it no dry date.
+test "a tank that it finds empty at the next round has a dry date at this one" (case: Case) {
+  next_round = Round { date: case.round().next, next: case.date(case.next() + 1) }
+  weather = weather_of(List.filled_by(200, number => case.outdoors(number - case.lead)))
+  account = Case {
+    ..case,
+    deliveries: case.deliveries.filter(one => one.arrival() <= case.today),
+  }.account()
+
+  if forecast(account, weather, next_round).gallons == 0 {
+    expect forecast(account, weather, case.round()).dry_on is not none
+  }
 }
 
 test "it can pass over a household that it expects to run dry" {
