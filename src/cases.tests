@@ -3,7 +3,7 @@
 // opens.
 import random { Rng }
 import time { Date }
-import ./account { Absence, Account, Fill, Gallons, Household, KFactor, Slip }
+import ./account { Absence, Account, Fill, Gallons, Household, Id, KFactor, Slip }
 import ./round { Round }
 import ./samples { day, weather_of }
 import ./weather { Weather }
@@ -76,36 +76,48 @@ pub fn Case.weather(self) -> Weather {
   weather_of(List.filled_by(@lead + @next(), number => @outdoors(number - @lead)))
 }
 
-pub fn Case.account(self) -> Account {
-  var account = Account(Household {
-    id: "H1",
+pub fn Case.household(self, id: Id) -> Household {
+  Household {
+    id,
     name: "Ames",
     tank_gallons: Gallons.units(@capacity),
     opened: @date(0),
     opening_gallons: Gallons.units(@opening()),
     k_factor: KFactor.units(@k_factor),
+  }
+}
+
+pub fn Case.absence_rows(self, household: Id) -> List<Absence> {
+  @absences.map(((first, more)) => Absence {
+    household,
+    first_day: @date(first),
+    last_day: @date(first + more),
   })
+}
 
-  for (first, more) in @absences {
-    account.absences.push(Absence {
-      household: "H1",
-      first_day: @date(first),
-      last_day: @date(first + more),
-    })
-  }
-
+// Every slip that's handed in, with its copies.
+pub fn Case.slip_rows(self, household: Id) -> List<Slip> {
+  var rows = List<Slip>()
   for number, one in @deliveries {
-    for delay in [one.delay, one.copy_delay else one.delay] {
-      account.file(Slip {
-        number: "S{number.zero_pad(4)}",
-        household: "H1",
-        delivered: @date(one.on),
-        received: @date(one.on + delay),
-        gallons: Gallons.units(@oil(one)),
-        fill: one.fill,
-      })
+    slip = Slip {
+      number: "{household}-{number.zero_pad(4)}",
+      household,
+      delivered: @date(one.on),
+      received: @date(one.on + one.delay),
+      gallons: Gallons.units(@oil(one)),
+      fill: one.fill,
     }
+
+    rows.push(slip)
+    if one.copy_delay is some(delay) { rows.push(Slip { ..slip, received: @date(one.on + delay) }) }
   }
 
+  rows
+}
+
+pub fn Case.account(self) -> Account {
+  var account = Account(@household("H1"))
+  account.absences = @absence_rows("H1")
+  for slip in @slip_rows("H1") { account.file(slip) }
   account
 }

@@ -1,5 +1,6 @@
 // These tests run the real main, and the real C, on a simulated machine.
 import server/scenarios { CommandResult, run_command, write_file }
+import ./offices
 
 const households: [u8] = embed "../example/households.csv"
 const weather: [u8] = embed "../example/weather.csv"
@@ -29,6 +30,30 @@ test "the example is reviewed" with scenarios {
   with_example(() => {
     expect run_command("review example --on 2027-01-11")
       == CommandResult { stdout: expected_review.utf8_lossy() }
+  })
+}
+
+test "a long round is looked through beyond its first month" with scenarios {
+  with_example(() => {
+    // H4's tank lasts 1,200 degree days, so it's dry on the round's 33rd day.
+    printed = run_command("review example --on 2026-12-14 --next 2027-01-18").stdout
+    expect printed.starts_with("Round of 2026-12-14, with the next on 2027-01-18\n")
+    expect printed.contains("Review list, most urgent first: 6\n")
+    expect offices.without_layout(printed)
+      .has("H4 Dang 200 6.00 2027-01-15 no 200 6.00 2027-01-15 yes by OLD")
+  })
+}
+
+test "a whole office's review agrees with the plain models" with scenarios {
+  with_example(() => {
+    office = offices.draw(each(0..20))
+    for sheet in Sheet.all {
+      write_file("example/{sheet.file_name()}", office.sheets.text_of(sheet))
+    }
+
+    ran = run_command("review example --on {office.round.date} --next {office.round.next}")
+    expect ran.exit_code == 0 and ran.stderr == ""
+    expect offices.without_layout(ran.stdout) == office.review()
   })
 }
 
