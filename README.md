@@ -34,10 +34,14 @@ The last prints this. K is the degree days that a gallon lasts.
     Household  Old gal     K  Dry on  List  New gal     K  Dry on  List  Left waiting  Notes
     H6 Farah        59  8.00  -       yes        58  8.00  -       yes
 
-In the default winter, a household needs oil before the next round 40 times. The old version misses
-23 of those, and the new one none, at the price of 197 places on its lists against 82. In other
-winters the new one misses a few too: no record shows that a home has begun to burn more, until its
-next fill.
+The default winter's replay ends like this.
+
+    A household needed oil before the next round 40 times.
+    The old version missed 23, with 82 on its lists in all.
+    The new version missed 0, with 197 on its lists in all.
+
+In other winters the new one misses a few too: no record shows that a home has begun to burn more,
+until its next fill.
 
 ## The records
 A folder has four CSV files, as in example/.

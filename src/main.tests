@@ -7,6 +7,8 @@ const weather: [u8] = embed "../example/weather.csv"
 const slips: [u8] = embed "../example/slips.csv"
 const absences: [u8] = embed "../example/absences.csv"
 const expected_review: [u8] = embed "../test/review.out"
+const expected_replay: [u8] = embed "../test/replay.out"
+const readme: [u8] = embed "../README.md"
 
 fn with_example(scene: fn()) {
   scenarios.run(
@@ -85,10 +87,15 @@ test "nothing is listed from bad dates or bad records" with scenarios {
 
 test "a winter is replayed" with scenarios {
   with_example(() => {
-    replayed = run_command("replay")
-    expect replayed.exit_code == 0 and replayed.stdout.contains("by OLD")
+    expect run_command("replay") == CommandResult { stdout: expected_replay.utf8_lossy() }
     expect run_command("replay --households 0").exit_code == 2
   })
+}
+
+test "README.md quotes what the program prints" {
+  quoted = readme.utf8_lossy()
+  for line in expected_review.utf8_lossy().lines() { expect quoted.contains(line) }
+  for line in expected_replay.utf8_lossy().lines().last_items(3) { expect quoted.contains(line) }
 }
 
 test "invented records can be reviewed, and never replace real ones" with scenarios {

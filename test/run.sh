@@ -5,6 +5,8 @@ project=$(dirname "$0")/..
 
 "$PROGRAM" review "$project/example" --on 2027-01-11 > review
 diff "$project/test/review.out" review
+"$PROGRAM" replay > replay
+diff "$project/test/replay.out" replay
 
 # A large office's saved winter gives the same review list as its replay does.
 "$PROGRAM" invent winter --households 20000
