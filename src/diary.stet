@@ -15,11 +15,23 @@ spec fn counts_on(slip: Slip, account: Account, round: Round, day: Int) -> Bool 
   slip.received <= round.date and time.days_between(account.household.opened, slip.delivered) == day
 }
 
+// The cold that the home was heated against, so many days after its opening.
+pub spec fn cold_on(account: Account, weather: Weather, round: Round, day: Int) -> Int {
+  opened = account.household.opened
+  outdoors = weather.total_at(opened, day + 1) - weather.total_at(opened, day)
+  was_away = day < time.days_between(opened, round.date) and account.absences.any(away => {
+    time.days_between(opened, away.first_day) <= day <= time.days_between(opened, away.last_day)
+  })
+
+  if was_away { max(outdoors - 10, 0) } else { outdoors }
+}
+
 // Returns the days from the account's opening to the eve of the next round.
 pub fn write(account: Account, weather: Weather, round: Round) -> List<Day> {
   require account.household.opened <= round.date
 
   claim result.size == time.days_between(account.household.opened, round.next)
+  claim every at, day in result { day.cold == cold_on(account, weather, round, at) }
 
   // Each slip that has arrived counts on its delivery date, and on no other.
   claim every at, day in result {
@@ -42,6 +54,7 @@ pub fn write(account: Account, weather: Weather, round: Round) -> List<Day> {
   var days = days_without_deliveries(account, weather, round)
   slips = account.slips.values()
   for done, slip in slips {
+    invariant every at, day in days { day.cold == cold_on(account, weather, round, at) }
     invariant every at, day in days {
       day.delivered.units == slips[..done].sum(seen => if counts_on(seen, account, round, at) {
         seen.gallons.units
@@ -68,6 +81,11 @@ pub fn write(account: Account, weather: Weather, round: Round) -> List<Day> {
 }
 
 fn days_without_deliveries(account: Account, weather: Weather, round: Round) -> List<Day> {
+  claim result.size == time.days_between(account.household.opened, round.next)
+  claim every at, day in result {
+    day.cold == cold_on(account, weather, round, at) and day.delivered == 0 and not day.is_filled
+  }
+
   opened = account.household.opened
   outdoors = weather.each_day(opened, round.next)
   List.filled_by(outdoors.size, at => {

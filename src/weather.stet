@@ -7,7 +7,17 @@ import ./legacy { Legacy, Temperatures }
 pub type Weather { pub readonly first: Date, totals: List<Size> }
   where totals.size > 0 and totals.is_sorted()
 
+// The C module's total on the morning that's `later` days after `date`.
+pub spec fn Weather.total_at(self, date: Date, later: Int) -> Int {
+  @totals.get(time.days_between(@first, date) + later) else 0
+}
+
 pub fn Weather.new(first: Date, days: [Temperatures]) -> Weather {
+  claim result.first == first
+  claim any Legacy.degree_day_totals(given) returned totals {
+    given == days and totals == result.totals
+  }
+
   Weather { first, totals: Legacy.degree_day_totals(days) }
 }
 
@@ -19,12 +29,17 @@ pub fn Weather.reaches(self, date: Date) -> Bool {
 pub fn Weather.total_before(self, date: Date) -> Size {
   require @reaches(date)
 
+  claim result == @total_at(date, 0)
+
   @totals[time.days_between(@first, date)]
 }
 
 // Returns the degree days of each day from `start` up to, but not including, `end`.
 pub fn Weather.each_day(self, start: Date, end: Date) -> List<Size> {
   require @reaches(start) and @reaches(end) and start <= end
+
+  claim result.size == time.days_between(start, end)
+  claim every at, cold in result { cold == @total_at(start, at + 1) - @total_at(start, at) }
 
   offset = time.days_between(@first, start)
   List.filled_by(
