@@ -46,6 +46,13 @@ pub fn write(account: Account, weather: Weather, round: Round) -> List<Day> {
       .any(slip => counts_on(slip, account, round, at) and slip.fill == :full)
   }
 
+  // From the round on, the home takes the full cold, and no more oil is counted on.
+  claim result[time.days_between(account.household.opened, round.date)..].sum(day => day.cold)
+    == weather.total_at(round.next, 0) - weather.total_at(round.date, 0)
+  claim every at in time.days_between(account.household.opened, round.date) + 1..result.size {
+    result[at].delivered == 0 and not result[at].is_filled
+  }
+
   // No oil is lost, and none is made up.
   claim result.sum(day => day.delivered.units)
     == account.slips.values()
@@ -77,7 +84,26 @@ pub fn write(account: Account, weather: Weather, round: Round) -> List<Day> {
     if slip.fill == :full { day.is_filled = true }
   }
 
+  proof cold_adds_up(
+    days,
+    weather,
+    account.household.opened,
+    time.days_between(account.household.opened, round.date),
+    days.size,
+  )
   days
+}
+
+proof fn cold_adds_up(days: [Day], weather: Weather, opened: Date, start: Int, end: Int) {
+  require 0 <= start <= end <= days.size
+  require every at in start..end {
+    days[at].cold == weather.total_at(opened, at + 1) - weather.total_at(opened, at)
+  }
+
+  claim days[start..end].sum(day => day.cold)
+    == weather.total_at(opened, end) - weather.total_at(opened, start)
+
+  if start < end { cold_adds_up(days, weather, opened, start, end - 1) }
 }
 
 fn days_without_deliveries(account: Account, weather: Weather, round: Round) -> List<Day> {

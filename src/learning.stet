@@ -5,13 +5,29 @@ import ./diary { Day }
 // The home burns `gallons` in every `degree_days`.
 pub data Rate { gallons: Gallons, degree_days: Int } where gallons > 0 and degree_days > 0
 
+// The tenths of a gallon that this much cold burns.
+pub spec fn Rate.tenths_for(self, cold: Int) -> Int {
+  (@gallons.units * cold).ceil_div(@degree_days)
+}
+
 // Rounds up, so that rounding never credits a household with oil.
 pub fn Rate.burn(self, cold: Size) -> Gallons {
-  claim result >= 0
+  claim result >= 0 and result.units == @tenths_for(cold)
   claim 0 <= result.units * @degree_days - @gallons.units * cold < @degree_days
 
   @gallons.mul_div(cold, @degree_days, :up)
     else panic("the ranges on the records keep a burn in range")
+}
+
+// Rounding each day's burn never makes the total smaller.
+pub proof fn Rate.daily_burns_cover_the_cold(self, days: [Day]) {
+  claim days.sum(day => @tenths_for(day.cold)) * @degree_days
+    >= @gallons.units * days.sum(day => day.cold)
+
+  if days.last() is some(last) {
+    @daily_burns_cover_the_cold(days[..days.size - 1])
+    prove @tenths_for(last.cold) * @degree_days >= @gallons.units * last.cold
+  }
 }
 
 pub fn Rate.k_factor(self) -> KFactor { KFactor(@degree_days * 10).div(@gallons.units, :half_up) }

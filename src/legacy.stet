@@ -19,4 +19,5 @@ pub port Legacy {
   // Opens an account, posts the deliveries in order, and says where it stands now.
   estimate(opening: Opening, postings: [Posting], now: Size) readonly -> Estimate
     guarded claim 0 <= result.gallons <= opening.tank and result.k_factor > 0
+    guarded claim result.gallons > 0 or result.empty_at <= now
 }

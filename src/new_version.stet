@@ -24,12 +24,41 @@ pub fn forecast(account: Account, weather: Weather, round: Round) -> Forecast {
   // A tank that's thought to be empty already is never passed over, even in a warm week.
   claim if result.gallons == 0 { result.dry_on is not none }
 
+  // The dry date is the first day of the round that ends with an empty tank.
+  claim {
+    history = diary.write(account, weather, round)
+    left = tank.levels(account.household, history, learning.learn(account.household, history))
+    start = time.days_between(account.household.opened, round.date)
+    end = time.days_between(account.household.opened, result.dry_on else round.next)
+    start <= end <= history.size
+      and (every at in start..end { left[at + 1] > 0 })
+      and (result.dry_on is none or (end < history.size and left[end + 1] == 0))
+  }
+
+  // A household is only expected to last if its oil covers all of the round's cold, at its rate.
+  claim if result.dry_on is none {
+    learned = learning.learn(account.household, diary.write(account, weather, round))
+    cold = weather.total_at(round.next, 0) - weather.total_at(round.date, 0)
+    result.gallons.units * learned.degree_days > learned.gallons.units * cold
+  }
+
   household = account.household
   days = diary.write(account, weather, round)
   rate = learning.learn(household, days)
   levels = tank.levels(household, days, rate)
   today = time.days_between(household.opened, round.date)
   dry_on = round.first_day_where(elapsed => levels[today + elapsed + 1] == 0)
+  proof if dry_on is none {
+    tank.lasting_oil_covers_the_cold(household, days, rate, levels, today, days.size)
+    rate.daily_burns_cover_the_cold(days[today..])
+    burned = days[today..].sum(day => rate.tenths_for(day.cold))
+    morning = tank.morning_level(levels[today].units, days[today], household.tank_gallons.units)
+    prove levels[days.size] > 0
+    prove morning > burned
+    prove morning * rate.degree_days > burned * rate.degree_days
+    prove morning * rate.degree_days > rate.gallons.units * days[today..].sum(day => day.cold)
+  }
+
   Forecast {
     gallons: tank.after_deliveries(levels[today], days[today], household.tank_gallons),
     k_factor: rate.k_factor(),

@@ -16,6 +16,22 @@ fn arrivals(account: Account, round: Round) -> List<Slip> {
   arrived
 }
 
+// Returns the first day of the round that takes the weather's total to `empty_at`.
+fn dry_date(weather: Weather, round: Round, empty_at: Size) -> Date? {
+  require weather.reaches(round.date) and weather.reaches(round.next)
+
+  claim (result is not none) == (weather.total_at(round.next, 0) >= empty_at)
+  claim if weather.total_at(round.date, 0) >= empty_at { result is not none }
+
+  spec length = time.days_between(round.date, round.next)
+  proof weather.totals_never_fall(round.date, length)
+  prove weather.total_at(round.date, length) == weather.total_at(round.next, 0)
+  found = round.first_day_where(elapsed => weather.total_before(round.day(elapsed + 1)) >= empty_at)
+  prove (found is none)
+    == every elapsed in 0..length { weather.total_at(round.date, elapsed + 1) < empty_at }
+  found
+}
+
 pub fn forecast(account: Account, weather: Weather, round: Round) -> Forecast {
   claim before Legacy.estimate(opening, _, now) {
     opening.at == weather.total_at(account.household.opened, 0)
@@ -32,6 +48,18 @@ pub fn forecast(account: Account, weather: Weather, round: Round) -> Forecast {
     }
   }
 
+  // The forecast is the C module's, and has a dry date just when the weather's total will reach the
+  // one at which that expects the tank to be empty.
+  claim Legacy.estimate.calls.size == 1
+  claim any Legacy.estimate(_, _, _) returned answer {
+    result.gallons == answer.gallons
+      and result.k_factor == answer.k_factor
+      and result.is_listed == answer.is_due
+      and (result.dry_on is not none) == (weather.total_at(round.next, 0) >= answer.empty_at)
+  }
+
+  claim if result.gallons == 0 { result.dry_on is not none }
+
   household = account.household
   opening = Opening {
     at: weather.total_before(household.opened),
@@ -44,15 +72,10 @@ pub fn forecast(account: Account, weather: Weather, round: Round) -> Forecast {
     .map(slip => Posting { at: weather.total_before(slip.received), gallons: slip.gallons })
 
   estimate = Legacy.estimate(opening, postings, weather.total_before(round.date))
-  dry_on = round.first_day_where(elapsed => {
-    next_morning = Date.from_day_number(round.date.day_number() + elapsed + 1)
-    weather.total_before(next_morning) >= estimate.empty_at
-  })
-
   Forecast {
     gallons: estimate.gallons,
     k_factor: estimate.k_factor,
-    dry_on,
+    dry_on: dry_date(weather, round, estimate.empty_at),
     is_listed: estimate.is_due,
   }
 }

@@ -13,10 +13,26 @@ pub data Forecast {
   is_listed: Bool,
 }
 
+pub fn Round.day(self, elapsed: Int) -> Date {
+  claim time.days_between(@date, result) == elapsed
+
+  proof time.date_round_trip_from_day(@date.day_number() + elapsed)
+  Date.from_day_number(@date.day_number() + elapsed)
+}
+
 // Returns the first day of the round that passes a test, which is given the days since `date`.
 pub fn Round.first_day_where(self, is_wanted: fn(Int) -> Bool) -> Date? {
+  claim (result is none)
+    == every elapsed in 0..time.days_between(@date, @next) { not is_wanted(elapsed) }
+  claim if result is some(found) {
+    wait = time.days_between(@date, found)
+    0 <= wait < time.days_between(@date, @next)
+      and is_wanted(wait)
+      and every elapsed in 0..wait { not is_wanted(elapsed) }
+  }
+
   for elapsed in 0..time.days_between(@date, @next) {
-    if is_wanted(elapsed) { return Date.from_day_number(@date.day_number() + elapsed) }
+    if is_wanted(elapsed) { return @day(elapsed) }
   }
 
   none

@@ -9,7 +9,30 @@ fn is_refuted(level: Gallons, day: Day, capacity: Volume) -> Bool {
   not day.is_filled and day.delivered > 0 and level + day.delivered >= capacity
 }
 
+// What `after_deliveries` returns, in tenths of a gallon.
+pub spec fn morning_level(level: Int, day: Day, capacity: Int) -> Int {
+  delivered = day.delivered.units
+  if day.is_filled { return capacity }
+  if delivered == 0 or level + delivered < capacity { return level + delivered }
+  min(delivered, capacity * 9 / 10)
+}
+
+// Whether `left` has the level before each day's deliveries, and then at the end of the last day.
+pub spec fn are_levels(left: [Gallons], household: Household, days: [Day], rate: Rate) -> Bool {
+  left.size == days.size + 1
+    and left[0] == household.opening_gallons
+    and (every level in left { 0 <= level <= household.tank_gallons })
+    and every at, day in days {
+      left[at + 1].units == max(
+        morning_level(left[at].units, day, household.tank_gallons.units)
+          - rate.tenths_for(day.cold),
+        0,
+      )
+    }
+}
+
 pub fn after_deliveries(level: Gallons, day: Day, capacity: Volume) -> Gallons {
+  claim result.units == morning_level(level.units, day, capacity.units)
   claim if day.is_filled { result == capacity }
   claim if not day.is_filled and level + day.delivered < capacity {
     result == level + day.delivered
@@ -32,6 +55,8 @@ pub fn levels(household: Household, days: [Day], rate: Rate) -> List<Gallons> {
       == max(after_deliveries(result[at], day, household.tank_gallons) - rate.burn(day.cold), 0)
   }
 
+  claim are_levels(result, household, days, rate)
+
   var found: List<Gallons> = [household.opening_gallons]
   for at, day in days {
     morning = after_deliveries(found[at], day, household.tank_gallons)
@@ -39,6 +64,28 @@ pub fn levels(household: Household, days: [Day], rate: Rate) -> List<Gallons> {
   }
 
   found
+}
+
+// With no more deliveries, a tank that never empties must have held all that it burns.
+pub proof fn lasting_oil_covers_the_cold(
+  household: Household,
+  days: [Day],
+  rate: Rate,
+  left: [Gallons],
+  start: Int,
+  end: Int,
+) {
+  require are_levels(left, household, days, rate), 0 <= start < end <= days.size
+  require every at in start + 1..end { days[at].delivered == 0 and not days[at].is_filled }
+  require every at in start..end { left[at + 1] > 0 }
+
+  claim morning_level(left[start].units, days[start], household.tank_gallons.units)
+      - left[end].units
+    == days[start..end].sum(day => rate.tenths_for(day.cold))
+
+  if end > start + 1 {
+    lasting_oil_covers_the_cold(household, days, rate, left, start, end - 1)
+  }
 }
 
 pub proof fn partial_is_never_full(level: Gallons, day: Day, capacity: Volume) {

@@ -21,6 +21,15 @@ pub fn Weather.new(first: Date, days: [Temperatures]) -> Weather {
   Weather { first, totals: Legacy.degree_day_totals(days) }
 }
 
+pub proof fn Weather.totals_never_fall(self, date: Date, length: Int) {
+  require 0 <= time.days_between(@first, date)
+    and time.days_between(@first, date) + length < @totals.size
+
+  claim every later in 0..=length {
+    @total_at(date, 0) <= @total_at(date, later) <= @total_at(date, length)
+  }
+}
+
 // Whether the total is known on this morning, as it still is on the one after the last day.
 pub fn Weather.reaches(self, date: Date) -> Bool {
   0 <= time.days_between(@first, date) < @totals.size
