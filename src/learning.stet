@@ -7,6 +7,8 @@ pub data Rate { gallons: Gallons, degree_days: Int } where gallons > 0 and degre
 
 // The tenths of a gallon that this much cold burns.
 pub spec fn Rate.tenths_for(self, cold: Int) -> Int {
+  claim if cold >= 0 { result >= 0 }
+
   (@gallons.units * cold).ceil_div(@degree_days)
 }
 

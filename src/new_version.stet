@@ -1,6 +1,6 @@
 // The replacement's forecast, and its rule for who is urgent.
 import time
-import ./account { Account, Gallons, Volume }
+import ./account { Account, Gallons, Slip, Volume }
 import ./diary { Day }
 import ./learning { Rate }
 import ./round { Forecast, Round }
@@ -18,11 +18,43 @@ fn reserve(capacity: Volume, days: [Day], rate: Rate) -> Gallons {
   capacity.div(10, :up) + min((burned * 15).div(100, :up), capacity.div(4, :up))
 }
 
+spec fn is_since_last_fill(slip: Slip, account: Account, round: Round) -> Bool {
+  slip.received <= round.date and account.slips.values().all(other => {
+    other.received > round.date or other.fill == :partial or other.delivered < slip.delivered
+  })
+}
+
 pub fn forecast(account: Account, weather: Weather, round: Round) -> Forecast {
   claim if result.dry_on is not none { result.is_listed }
 
   // A tank that's thought to be empty already is never passed over, even in a warm week.
   claim if result.gallons == 0 { result.dry_on is not none }
+
+  // After a partial delivery, the tank isn't full again until a slip says so.
+  claim every partial in account.slips.values() {
+    if is_since_last_fill(partial, account, round) {
+      result.gallons < account.household.tank_gallons
+    }
+  }
+
+  // A home that has never been filled has no more than its opening reading and its slips show.
+  claim if account.slips.values().all(slip => slip.received > round.date or slip.fill == :partial) {
+    result.gallons.units
+      <= account.household.opening_gallons.units
+        + account.slips.values()
+          .sum(slip => if slip.received <= round.date { slip.gallons.units } else { 0 })
+  }
+
+  // Nor has any home more than is left of its last known level, and the oil delivered since.
+  claim {
+    history = diary.write(account, weather, round)
+    learned = learning.learn(account.household, history)
+    start = time.days_between(account.household.opened, round.date)
+    0 <= result.gallons <= account.household.tank_gallons
+      and result.gallons.units
+        <= tank.oil_on_record(account.household, history[..start + 1], learned)
+      and result.k_factor == learned.k_factor()
+  }
 
   // The dry date is the first day of the round that ends with an empty tank.
   claim {
@@ -48,6 +80,20 @@ pub fn forecast(account: Account, weather: Weather, round: Round) -> Forecast {
   levels = tank.levels(household, days, rate)
   today = time.days_between(household.opened, round.date)
   dry_on = round.first_day_where(elapsed => levels[today + elapsed + 1] == 0)
+  proof tank.level_is_on_record(household, days, rate, levels, today)
+  prove every partial in account.slips.values() {
+    if is_since_last_fill(partial, account, round) {
+      tank.morning_level(levels[today].units, days[today], household.tank_gallons.units)
+        < household.tank_gallons.units
+    }
+  } by {
+    start = time.days_between(household.opened, partial.delivered)
+    prove 0 <= start <= today
+    prove days[start].delivered > 0
+    prove every at in start..=today { not days[at].is_filled }
+    tank.stays_below_full(household, days, rate, levels, start, today)
+  }
+
   proof if dry_on is none {
     tank.lasting_oil_covers_the_cold(household, days, rate, levels, today, days.size)
     rate.daily_burns_cover_the_cold(days[today..])

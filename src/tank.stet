@@ -1,4 +1,6 @@
 // The new version's estimate of the oil in a tank.
+part proofs/tank
+
 import ./account { Gallons, Household, Volume }
 import ./diary { Day }
 import ./learning { Rate }
@@ -66,26 +68,13 @@ pub fn levels(household: Household, days: [Day], rate: Rate) -> List<Gallons> {
   found
 }
 
-// With no more deliveries, a tank that never empties must have held all that it burns.
-pub proof fn lasting_oil_covers_the_cold(
-  household: Household,
-  days: [Day],
-  rate: Rate,
-  left: [Gallons],
-  start: Int,
-  end: Int,
-) {
-  require are_levels(left, household, days, rate), 0 <= start < end <= days.size
-  require every at in start + 1..end { days[at].delivered == 0 and not days[at].is_filled }
-  require every at in start..end { left[at + 1] > 0 }
-
-  claim morning_level(left[start].units, days[start], household.tank_gallons.units)
-      - left[end].units
-    == days[start..end].sum(day => rate.tenths_for(day.cold))
-
-  if end > start + 1 {
-    lasting_oil_covers_the_cold(household, days, rate, left, start, end - 1)
-  }
+// The most oil that the records allow for on the last of these days, once its deliveries are in.
+pub spec fn oil_on_record(household: Household, days: [Day], rate: Rate) -> Int {
+  fill = days.find_last_where(day => day.is_filled)
+  known = if fill is none { household.opening_gallons } else { household.tank_gallons }
+  burned = days[(fill else 0)..max(days.size - 1, 0)].sum(day => rate.tenths_for(day.cold))
+  delivered = days[if fill is some(at) { at + 1 } else { 0 }..].sum(day => day.delivered.units)
+  max(known.units - burned, 0) + delivered
 }
 
 pub proof fn partial_is_never_full(level: Gallons, day: Day, capacity: Volume) {

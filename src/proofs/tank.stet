@@ -1,0 +1,86 @@
+// Lemmas that carry the rule for one day across many.
+part of tank
+
+pub proof fn level_is_on_record(
+  household: Household,
+  days: [Day],
+  rate: Rate,
+  left: [Gallons],
+  today: Int,
+) {
+  require are_levels(left, household, days, rate), 0 <= today < days.size
+
+  claim morning_level(left[today].units, days[today], household.tank_gallons.units)
+    <= oil_on_record(household, days[..today + 1], rate)
+  claim if days.all(day => not day.is_filled) {
+    morning_level(left[today].units, days[today], household.tank_gallons.units)
+      <= household.opening_gallons.units + days.sum(day => day.delivered.units)
+  }
+
+  start = days[..today + 1].find_last_where(day => day.is_filled) else 0
+  only_deliveries_add_oil(household, days, rate, left, start, today)
+}
+
+proof fn only_deliveries_add_oil(
+  household: Household,
+  days: [Day],
+  rate: Rate,
+  left: [Gallons],
+  start: Int,
+  end: Int,
+) {
+  require are_levels(left, household, days, rate), 0 <= start <= end < days.size
+  require every at in start + 1..=end { not days[at].is_filled }
+
+  claim morning_level(left[end].units, days[end], household.tank_gallons.units)
+    <= max(
+      morning_level(left[start].units, days[start], household.tank_gallons.units)
+        - days[start..end].sum(day => rate.tenths_for(day.cold)),
+      0,
+    ) + days[start + 1..end + 1].sum(day => day.delivered.units)
+
+  if end > start {
+    only_deliveries_add_oil(household, days, rate, left, start, end - 1)
+  }
+}
+
+pub proof fn stays_below_full(
+  household: Household,
+  days: [Day],
+  rate: Rate,
+  left: [Gallons],
+  start: Int,
+  end: Int,
+) {
+  require are_levels(left, household, days, rate), 0 <= start <= end < days.size
+  require days[start].delivered > 0, every at in start..=end { not days[at].is_filled }
+
+  claim morning_level(left[end].units, days[end], household.tank_gallons.units)
+    < household.tank_gallons.units
+
+  if end > start {
+    stays_below_full(household, days, rate, left, start, end - 1)
+  }
+}
+
+// With no more deliveries, a tank that never empties must have held all that it burns.
+pub proof fn lasting_oil_covers_the_cold(
+  household: Household,
+  days: [Day],
+  rate: Rate,
+  left: [Gallons],
+  start: Int,
+  end: Int,
+) {
+  require are_levels(left, household, days, rate), 0 <= start < end <= days.size
+  require every at in start + 1..end { days[at].delivered == 0 and not days[at].is_filled }
+  require every at in start..end { left[at + 1] > 0 }
+
+  claim morning_level(left[start].units, days[start], household.tank_gallons.units)
+      - left[end].units
+    == days[start..end].sum(day => rate.tenths_for(day.cold))
+
+  if end > start + 1 {
+    lasting_oil_covers_the_cold(household, days, rate, left, start, end - 1)
+  }
+}
