@@ -45,14 +45,56 @@ const least_evidence = 300
 // Running totals since the opening, on a morning when the level was known and not just estimated.
 data Mark { cold: Size, burned: Gallons }
 
+spec fn cold_before(days: [Day], at: Int) -> Int {
+  days.first_items(max(at, 0)).sum(day => day.cold)
+}
+
+// All the oil that has come, in fills and partial deliveries alike, less what a full tank still
+// holds.
+spec fn burned_before_fill(household: Household, days: [Day], at: Int) -> Int {
+  household.opening_gallons.units
+    + days.first_items(max(at + 1, 0)).sum(day => day.delivered.units)
+    - household.tank_gallons.units
+}
+
+spec fn is_mark_of(mark: Mark, household: Household, days: [Day], at: Int) -> Bool {
+  mark.cold == cold_before(days, at)
+    and mark.burned.units == burned_before_fill(household, days, at)
+}
+
 // The level is only known at the opening and after a fill. A partial delivery makes no mark, but
 // its oil counts as burned by the time of the next one.
 fn marks(household: Household, days: [Day]) -> List<Mark> {
   claim result.size == 1 + days.count(day => day.is_filled)
+  claim result[0].cold == 0 and result[0].burned == 0
+  claim every number in 1..result.size {
+    any at, day in days {
+      day.is_filled and is_mark_of(result[number], household, days, at)
+    }
+  }
+
+  claim if days.find_last_where(day => day.is_filled) is some(at) {
+    is_mark_of(result[result.size - 1], household, days, at)
+  }
 
   var found: List<Mark> = [Mark { cold: 0, burned: 0 }]
   var cold = 0, supplied = household.opening_gallons
-  for day in days {
+  for done, day in days {
+    invariant cold == days[..done].sum(seen => seen.cold)
+    invariant supplied.units
+      == household.opening_gallons.units + days[..done].sum(seen => seen.delivered.units)
+    invariant found.size == 1 + days[..done].count(seen => seen.is_filled)
+    invariant found[0].cold == 0 and found[0].burned == 0
+    invariant every number in 1..found.size {
+      any at, seen in days {
+        seen.is_filled and is_mark_of(found[number], household, days, at)
+      }
+    }
+
+    invariant if days[..done].find_last_where(seen => seen.is_filled) is some(at) {
+      is_mark_of(found[found.size - 1], household, days, at)
+    }
+
     supplied += day.delivered
     if day.is_filled {
       found.push(Mark { cold, burned: supplied - household.tank_gallons })
@@ -64,7 +106,53 @@ fn marks(household: Household, days: [Day]) -> List<Mark> {
   found
 }
 
+// The tenths of a gallon that the starting K-factor allows for this much cold.
+spec fn starting_burn(household: Household, cold: Int) -> Int {
+  (1000 * cold).ceil_div(household.k_factor.units)
+}
+
+proof fn half_the_starting_burn(household: Household, cold: Int) {
+  claim every tenths: Int {
+    if tenths >= starting_burn(household, cold).ceil_div(2) {
+      2 * tenths * household.k_factor.units >= 1000 * cold
+    }
+  }
+}
+
+// Whether this is the rate to learn from `burned` tenths of a gallon in `cold` degree days.
+spec fn Rate.is_learned_from(self, household: Household, burned: Int, cold: Int) -> Bool {
+  @degree_days == max(cold, 300)
+    and @gallons.units == max(
+      burned + starting_burn(household, @degree_days - cold),
+      starting_burn(household, @degree_days).ceil_div(2),
+    )
+}
+
 pub fn learn(household: Household, days: [Day]) -> Rate {
+  // Partial deliveries alone teach nothing.
+  claim if days.all(day => not day.is_filled) {
+    result.gallons == 100 and result.degree_days == household.k_factor.units
+  }
+
+  // The span ends at the last fill, and begins at the opening or another fill, never at a partial
+  // delivery. All the oil delivered within it counts as burned, and none from after it.
+  claim if days.find_last_where(day => day.is_filled) is some(last) {
+    burned = burned_before_fill(household, days, last)
+    span = cold_before(days, last)
+    result.is_learned_from(household, burned, span) or any first, day in days {
+      day.is_filled
+        and span - cold_before(days, first) >= 1500
+        and result.is_learned_from(
+          household,
+          burned - burned_before_fill(household, days, first),
+          span - cold_before(days, first),
+        )
+    }
+  }
+
+  // No records can make a home seem to burn less than half of what was first thought.
+  claim 2 * result.gallons.units * household.k_factor.units >= 1000 * result.degree_days
+
   start = starting_rate(household)
   known = marks(household, days)
   if known.size == 1 { return start }
@@ -76,6 +164,8 @@ pub fn learn(household: Household, days: [Day]) -> Rate {
   // A few mild days say little, so the starting rate makes up the evidence that's missing.
   degree_days = max(cold, least_evidence)
   gallons = latest.burned - earlier.burned + start.burn(degree_days - cold)
+
+  proof half_the_starting_burn(household, degree_days)
 
   // A home that seems to burn next to nothing has more likely been empty, or out of oil.
   Rate { gallons: max(gallons, start.burn(degree_days).div(2, :up)), degree_days }
