@@ -80,7 +80,8 @@ pub fn Account.file(edit self, slip: Slip) {
       and filed.delivered == slip.delivered
       and filed.gallons == slip.gallons
       and filed.fill == slip.fill
-      and filed.received <= slip.received
+      and filed.received
+        == min(slip.received, (old @slips).get(slip.number)?.received else slip.received)
   }
 
   claim every number: Text {

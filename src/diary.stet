@@ -1,5 +1,7 @@
 // A household's history, day by day, as it's known at one round. It's written afresh for every
 // round, which is how a late slip takes its place in the past.
+part proofs/diary
+
 import time { Date }
 import ./account { Account, Gallons, Slip }
 import ./round { Round }
@@ -94,16 +96,19 @@ pub fn write(account: Account, weather: Weather, round: Round) -> List<Day> {
   days
 }
 
-proof fn cold_adds_up(days: [Day], weather: Weather, opened: Date, start: Int, end: Int) {
-  require 0 <= start <= end <= days.size
-  require every at in start..end {
-    days[at].cold == weather.total_at(opened, at + 1) - weather.total_at(opened, at)
-  }
-
-  claim days[start..end].sum(day => day.cold)
-    == weather.total_at(opened, end) - weather.total_at(opened, start)
-
-  if start < end { cold_adds_up(days, weather, opened, start, end - 1) }
+// Whether two accounts differ only in when their slips came in, and the same ones are in by the
+// round.
+pub spec fn differ_only_in_arrival(a: Account, b: Account, round: Round) -> Bool {
+  (ours, theirs) = (a.slips.values(), b.slips.values())
+  a.household == b.household
+    and a.absences == b.absences
+    and ours.size == theirs.size
+    and every at, slip in ours {
+      slip.delivered == theirs[at].delivered
+        and slip.gallons == theirs[at].gallons
+        and slip.fill == theirs[at].fill
+        and (slip.received <= round.date) == (theirs[at].received <= round.date)
+    }
 }
 
 fn days_without_deliveries(account: Account, weather: Weather, round: Round) -> List<Day> {

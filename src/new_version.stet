@@ -113,3 +113,14 @@ pub fn forecast(account: Account, weather: Weather, round: Round) -> Forecast {
       or levels[days.size] < reserve(household.tank_gallons, days, rate),
   }
 }
+
+// Once a slip is in, it makes no difference how late it came.
+pub proof fn arrival_changes_no_forecast(a: Account, b: Account, weather: Weather, round: Round) {
+  require diary.differ_only_in_arrival(a, b, round), a.household.opened <= round.date
+
+  claim if forecast(a, weather, round) returns ours and forecast(b, weather, round) returns theirs {
+    ours == theirs
+  }
+
+  diary.arrival_changes_no_day(a, b, weather, round)
+}
