@@ -52,6 +52,21 @@ fn save_sheets(folder: Path, sheets: Sheets) {
 }
 
 fn run_review(folder: Path, options: Review) -> Text {
+  // The report is on all the accounts that were read, for just the round that was asked for.
+  claim before review.compare_all(accounts, weather, round) {
+    round.date == options.on
+      and round.next == (options.next else options.on.plus_days(7))
+      and any records.parse(_) returned office {
+        identical(accounts, office.accounts) and weather == office.weather
+      }
+  }
+
+  claim if succeeds {
+    any review.compare_all(accounts, _, round) returned comparisons {
+      result == review_report.text(accounts, comparisons, round)
+    }
+  }
+
   next = (options.next else options.on.plus_days(7)) else fail BadRound {}
   if next <= options.on { fail BadRound {} }
   round = Round { date: options.on, next }
@@ -72,6 +87,10 @@ fn run_review(folder: Path, options: Review) -> Text {
 }
 
 fn run(command: Command) -> Text {
+  claim if succeeds and command is :review(_, options) {
+    any run_review(_, asked) returned report { asked == options and report == result }
+  }
+
   match command {
     :replay(options) =>
       replay_report.text(replay.run(winter.invent(options.seed, options.households)))
@@ -91,6 +110,10 @@ fn complain(exit_code: u8, message: Str) -> u8 {
 }
 
 fn main() -> u8 {
+  claim if result == 0 {
+    every run(_) returned output { io.printed() == output }
+  }
+
   command = cli.read<Command>("oil") catch e { return cli.report(e) }
   output = run(command) catch e {
     return match e {

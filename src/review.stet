@@ -36,6 +36,10 @@ pub fn Comparison.needs_review(self) -> Bool {
 
 pub fn compare(account: Account, weather: Weather, round: Round) -> Comparison {
   claim result.household == account.household
+  claim result.newer == new_version.forecast(account, weather, round)
+  claim any old_version.forecast(asked, cold, when) returned older {
+    identical(asked, account) and cold == weather and when == round and older == result.older
+  }
 
   Comparison {
     household: account.household,
@@ -51,6 +55,15 @@ pub fn compare_all(accounts: [Account], weather: Weather, round: Round) -> List<
     account.household.opened > round.date
       or result.any(found => found.household == account.household)
   }
+
+  // Each has its own forecast from each version, for this weather and this round.
+  claim every account in accounts {
+    account.household.opened > round.date or any compare(asked, cold, when) returned found {
+      identical(asked, account) and cold == weather and when == round and result.has(found)
+    }
+  }
+
+  claim result.size == accounts.count(account => account.household.opened <= round.date)
 
   var comparisons = List<Comparison>()
   for account in accounts {

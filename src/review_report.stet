@@ -1,17 +1,22 @@
 // The text that `oil review` prints.
-import unicode
+import unicode { Align }
 import ./account { Account }
 import ./review { Comparison, Version }
 import ./round { Forecast, Round }
 
+const review_title = "Review list, most urgent first"
+const alignments: [Align] = [:left, :right, :right, :left, :left, :right, :right]
+
 pub fn text(accounts: [Account], comparisons: [Comparison], round: Round) -> Text {
+  claim result.contains(section(review_title, review.review_list(comparisons, round)))
+
   older = comparisons.count(home => home.older.is_listed)
   newer = comparisons.count(home => home.newer.is_listed)
   both = comparisons.filter(home => home.older.is_listed and home.newer.is_listed)
   var report = "Round of {round.date}, with the next on {round.next}\n"
   report += "Of {comparisons.size.with_noun("household", "households")}, "
   report += "the old version lists {older}, the new {newer}, and both {both.size}.\n"
-  report += section("Review list, most urgent first", review.review_list(comparisons, round))
+  report += section(review_title, review.review_list(comparisons, round))
   report += section(
     "On both delivery lists, and expected to last",
     both.filter(home => not home.needs_review()),
@@ -31,7 +36,17 @@ pub fn text(accounts: [Account], comparisons: [Comparison], round: Round) -> Tex
 }
 
 fn section(title: Str, homes: [Comparison]) -> Text {
+  claim homes.is_empty() or result.ends_with(unicode.format_table(table_rows(homes), alignments))
+
   if homes.is_empty() { return "\n{title}: none\n" }
+  "\n{title}: {homes.size}\n" + unicode.format_table(table_rows(homes), alignments)
+}
+
+fn table_rows(homes: [Comparison]) -> List<List<Text>> {
+  // Below the headings, each household has a row that begins with its name.
+  claim result.size == homes.size + 1
+  claim every at, home in homes { result[at + 1].first() == home.household.label() }
+
   var rows: List<List<Text>> = [
     [
       "Household", "Old gal", "K", "Dry on", "List", "New gal", "K", "Dry on", "List",
@@ -46,8 +61,7 @@ fn section(title: Str, homes: [Comparison]) -> Text {
     rows.push(row)
   }
 
-  "\n{title}: {homes.size}\n"
-    + unicode.format_table(rows, [:left, :right, :right, :left, :left, :right, :right])
+  rows
 }
 
 fn cells(forecast: Forecast) -> List<Text> {
