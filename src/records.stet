@@ -94,6 +94,10 @@ fn rows<T: csv.Csv + Owned>(sheet: Sheet, text: Str) -> List<(Int, T)> {
 }
 
 fn parse_households(text: Str) -> Map<Text, Account> {
+  claim if succeeds {
+    every id, account in result { account.household.id == id and account.slips.is_empty() }
+  }
+
   var accounts = Map<Text, Account>()
   for (line, household) in rows<Household>(:households, text) {
     if accounts.has(household.id) {
@@ -127,9 +131,40 @@ fn parse_weather(text: Str) -> Weather {
 // A copy that was typed as s101, or pasted with a no-break space after it, is still slip S101.
 fn slip_number(typed: Str) -> Id? { Id.of(unicode.upper(unicode.name_key(typed))) }
 
+spec fn is_filed(row: Slip, accounts: Map<Text, Account>) -> Bool {
+  accounts.get(row.household) is some(account) and any _, filed in account.slips {
+    filed.delivered == row.delivered
+      and filed.gallons == row.gallons
+      and filed.fill == row.fill
+      and filed.received <= row.received
+  }
+}
+
 fn add_slips(edit accounts: Map<Text, Account>, text: Str) {
+  proved require every _, account in accounts { account.slips.is_empty() }
+
+  // No row is dropped, or filed with another household.
+  claim if succeeds {
+    every (_, row) in rows<Slip>(:slips, text) { is_filed(row, accounts) }
+  }
+
+  // No slip number counts for two households.
+  claim if succeeds {
+    every id, account in accounts {
+      every other_id, other in accounts {
+        id == other_id or every number, _ in account.slips { not other.slips.has(number) }
+      }
+    }
+  }
+
   var owners = Map<Text, Text>()
-  for (line, row) in rows<Slip>(:slips, text) {
+  slips = rows<Slip>(:slips, text)
+  for done, (line, row) in slips {
+    invariant every (_, seen) in slips[..done] { is_filed(seen, accounts) }
+    invariant every id, account in accounts {
+      every number, _ in account.slips { owners.get(number) == id }
+    }
+
     number = slip_number(row.number) else fail Sheet.slips.invalid(line, "the number is blank")
     slip = Slip { ..row, number }
     edit account = accounts.get(slip.household)

@@ -79,6 +79,16 @@ test "an empty file isn't taken for one with no rows" {
   }
 }
 
+test "a file that can't be read as its table is refused, and no row of it is skipped" {
+  expect refusal(:slips, `"S2,H1,2027-01-01,2027-01-02,100,full`).contains("a quote isn't closed")
+  expect refusal(:slips, "S2,H1,2027-01-01,2027-01-02,1,00,full").contains("number of cells")
+  expect refusal(:slips, "S2,H1,2027-01-01,2027-01-02,10.55,full").contains("decimal places")
+  expect parse(Sheets { ..sheets_with(:slips, ""), weather: "date,high,low\n" }) fails Invalid {
+    sheet: :weather,
+    reason: "has no days",
+  }
+}
+
 test "the weather has to run from every opening to the next round" {
   records = parse(sheets_with(:slips, ""))
   records.check_weather(Round { date: day(0), next: day(2) })
