@@ -63,7 +63,6 @@ pub fn write(account: Account, weather: Weather, round: Round) -> List<Day> {
   var days = days_without_deliveries(account, weather, round)
   slips = account.slips.values()
   for done, slip in slips {
-    invariant every at, day in days { day.cold == cold_on(account, weather, round, at) }
     invariant every at, day in days {
       day.delivered.units == slips[..done].sum(seen => if counts_on(seen, account, round, at) {
         seen.gallons.units

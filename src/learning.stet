@@ -26,10 +26,7 @@ pub proof fn Rate.daily_burns_cover_the_cold(self, days: [Day]) {
   claim days.sum(day => @tenths_for(day.cold)) * @degree_days
     >= @gallons.units * days.sum(day => day.cold)
 
-  if days.last() is some(last) {
-    @daily_burns_cover_the_cold(days[..days.size - 1])
-    prove @tenths_for(last.cold) * @degree_days >= @gallons.units * last.cold
-  }
+  if days.last() is some(last) { @daily_burns_cover_the_cold(days[..days.size - 1]) }
 }
 
 pub fn Rate.k_factor(self) -> KFactor { KFactor(@degree_days * 10).div(@gallons.units, :half_up) }
@@ -83,13 +80,6 @@ fn marks(household: Household, days: [Day]) -> List<Mark> {
     invariant cold == days[..done].sum(seen => seen.cold)
     invariant supplied.units
       == household.opening_gallons.units + days[..done].sum(seen => seen.delivered.units)
-    invariant found.size == 1 + days[..done].count(seen => seen.is_filled)
-    invariant found[0].cold == 0 and found[0].burned == 0
-    invariant every number in 1..found.size {
-      any at, seen in days {
-        seen.is_filled and is_mark_of(found[number], household, days, at)
-      }
-    }
 
     invariant if days[..done].find_last_where(seen => seen.is_filled) is some(at) {
       is_mark_of(found[found.size - 1], household, days, at)

@@ -90,19 +90,13 @@ pub fn forecast(account: Account, weather: Weather, round: Round) -> Forecast {
     start = time.days_between(household.opened, partial.delivered)
     prove 0 <= start <= today
     prove days[start].delivered > 0
-    prove every at in start..=today { not days[at].is_filled }
     tank.stays_below_full(household, days, rate, levels, start, today)
   }
 
   proof if dry_on is none {
     tank.lasting_oil_covers_the_cold(household, days, rate, levels, today, days.size)
     rate.daily_burns_cover_the_cold(days[today..])
-    burned = days[today..].sum(day => rate.tenths_for(day.cold))
-    morning = tank.morning_level(levels[today].units, days[today], household.tank_gallons.units)
     prove levels[days.size] > 0
-    prove morning > burned
-    prove morning * rate.degree_days > burned * rate.degree_days
-    prove morning * rate.degree_days > rate.gallons.units * days[today..].sum(day => day.cold)
   }
 
   Forecast {

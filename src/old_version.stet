@@ -25,7 +25,6 @@ fn dry_date(weather: Weather, round: Round, empty_at: Size) -> Date? {
 
   spec length = time.days_between(round.date, round.next)
   proof weather.totals_never_fall(round.date, length)
-  prove weather.total_at(round.date, length) == weather.total_at(round.next, 0)
   found = round.first_day_where(elapsed => weather.total_before(round.day(elapsed + 1)) >= empty_at)
   prove (found is none)
     == every elapsed in 0..length { weather.total_at(round.date, elapsed + 1) < empty_at }

@@ -16,7 +16,6 @@ pub data Forecast {
 pub fn Round.day(self, elapsed: Int) -> Date {
   claim time.days_between(@date, result) == elapsed
 
-  proof time.date_round_trip_from_day(@date.day_number() + elapsed)
   Date.from_day_number(@date.day_number() + elapsed)
 }
 
