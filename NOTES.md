@@ -1,9 +1,9 @@
 # Notes
 
 ## Open questions
-- Do the rules about partial deliveries and delivery dates bind the old C module too? We assume not,
-  since those faults are why it's being replaced. It takes every delivery for a fill, made on the
-  day that its slip arrived. It's still given each slip only once.
+- Do the rules about partial deliveries, delivery dates and unrecorded oil (1, 2 and 5) bind the old
+  C module too? We assume not, since those faults are why it's being replaced. It takes every
+  delivery for a fill, made on the day that its slip arrived. It's still given each slip only once.
 - What is "left waiting"? We take it to mean that a version keeps a household off a round's delivery
   list, though without a delivery its tank would be dry before the next round. `replay` goes by
   the invented tanks. `review` can't see real ones, so it goes by what either version expects.
@@ -27,8 +27,9 @@ The new version:
 - The rate is the oil burned between two known levels (the opening reading, or a fill), over the
   degree days between them. It runs to the last fill, from the latest known level that's at least
   1,500 degree days earlier, or else from the opening.
-- If that's under 300 degree days, the starting K-factor makes up the rest. The rate is never below
-  half the starting one. A home that's never filled keeps its starting rate.
+- If that's under 300 degree days, the starting K-factor makes up the rest, with its oil rounded up
+  to a tenth of a gallon. The rate is never below half the starting one. A home that's never filled
+  keeps its starting rate.
 - Each day's burn is rounded up to a tenth of a gallon. A tank is dry on a day that it ends at 0.
 - A household is listed if its level at the next round would be under its reserve. That's a tenth of
   the tank, plus the lesser of a quarter tank and 15% of the burn since the last known level.

@@ -57,16 +57,47 @@ The exit code is 1 for invalid records, 2 for a bad option or a file that can't 
 the output can't be written.
 
 ## What's proved
-- In the new version, only a slip marked `full` fills a tank. On any other day, partial deliveries
-  leave the estimate below full, and raise it by no more than their gallons.
-- A household's account holds each slip number once. In the days that the new version works from,
-  each slip that has arrived counts once, on its delivery date.
-- Every open account is compared. A household is on the review list if either version expects it to
-  run dry before the next round, or only one of them lists it.
-- The new version lists every household that it expects to run dry, or thinks is dry already.
+The numbers are those of the rules in NOTES.md. The proofs are about runs that finish, and don't
+rule out a panic.
+
+**Partial deliveries (1), in the new version.** After a partial delivery, the forecast level is
+below full until a slip says `full`. A rate is only learned up to the last fill, from the opening or
+from a fill at least 1,500 degree days before. All the oil delivered in that span counts toward it,
+and none from after it. A home that's never filled keeps its starting rate, and no rate is below
+half of that. That the span begins at the *latest* such fill is only tested.
+
+**Slips (2).** Every row that's read from slips.csv is filed with its own household. No number is
+filed twice, or with two households, and a copy keeps the earliest arrival. In the new version, each
+slip that has arrived counts once, on its delivery date, and the forecast is the same however late
+it came. The old version is given each one once, in order of arrival. Turning the file into rows,
+and telling that two spellings are one number, are only tested.
+
+**Running dry (3 and 4).**
+- The new version's dry date is the first day of the round that its estimate ends at 0. It only
+  expects a household to last if its oil covers all of the round's cold, at the learned rate. It
+  lists every household that it expects to run dry, or thinks is dry already.
+- The old version gives a dry date just when the round's cold reaches the point at which the C
+  module says that the tank is empty. Which day it names is only tested.
+- Every open account is compared, by each version's own forecast, for the round that was asked for.
+  A household is on the review list if either version gives it a dry date, or only one lists it.
+- The report has a table with a row for each household on that list, and `review` prints the whole
+  report or exits with an error. The proof stops at the name that begins each row. The other cells,
+  the order of the rows and the library that lines them up are only tested.
+
+**No oil that isn't on record (5), in the new version.** A forecast level is never more than what's
+left of the last known level at the learned rate, plus the slips since, nor more than the tank holds.
+
+**One weather (6).** Both versions get the same totals, which are the C module's. The new version's
+cold for each day is that day's rise in the total, less 10 for a past day away. The old version is
+given the totals for the opening, for each slip's arrival and for the round.
 
 ## What's only tested or checked
-The whole new forecast, with its learned rate, dry date and reserve, is tested against a plain
-model. Reading the files (which includes refusing one slip number for two households), the invented
-winter, the replay and the printed tables are tested. So is the C module, of which nothing is
-proved. Its answers are checked on every call: the totals never fall, and a level fits its tank.
+- **The C module** has no proofs. Its answers are checked on every call: the totals never fall, a
+  level fits its tank, and a tank that it finds empty is past the point at which it empties.
+- **Each version's whole forecast** is tested against a plain model, over tanks, K-factors, opening
+  days and rounds of up to 60 days. That's the main check of the C's arithmetic, the new version's
+  reserve and the K-factor that's shown. `review` is tested against the same models, from CSV files
+  to the printed rows.
+- **Reading the files,** refusing bad ones, and the notes beside each household are tested.
+- **The invented winter and the replay** are tested. The replay's counts are worked out again one
+  household at a time, and a test keeps the output that's quoted above the same as the program's.
