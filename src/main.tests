@@ -85,6 +85,14 @@ test "nothing is listed from bad dates or bad records" with scenarios {
   })
 }
 
+test "ditto marks don't take a dry household off the review list" with scenarios {
+  with_example(() => {
+    write_file("example/households.csv", households.replace("Eaton", `"`).replace("Farah", `"`))
+    expect run_command("review example --on 2027-01-11")
+      == refused(1, "households.csv: line 6: a quote here seems to run on into the rows below")
+  })
+}
+
 test "a winter is replayed" with scenarios {
   with_example(() => {
     expect run_command("replay") == CommandResult { stdout: expected_replay.utf8_lossy() }
