@@ -1,22 +1,24 @@
 import ./samples { day }
 
+fn Sheets.replacing(self, sheet: Sheet, text: Str) -> Sheets {
+  match sheet {
+    :households => Sheets { ..self, households: text }
+    :weather => Sheets { ..self, weather: text }
+    :slips => Sheets { ..self, slips: text }
+    :absences => Sheets { ..self, absences: text }
+  }
+}
+
 // Valid sheets, with more rows at the end of one.
 fn sheets_with(sheet: Sheet, more: Str) -> Sheets {
-  var sheets = Sheets {
+  sheets = Sheets {
     households: "id,name,tank_gallons,opened,opening_gallons,k_factor\nH1,Ames,200,2027-01-01,50,5\nH2,Bell,200,2027-01-01,50,5\n",
     weather: "Date, High, Low\n2027-01-02, 30, 10\n2027-01-01, 40, 30\n",
     slips: "number,household,delivered,received,gallons,fill\nS1,H1,2027-01-01,2027-01-02,100,partial\n",
     absences: "household,first_day,last_day\n",
   }
 
-  match sheet {
-    :households => sheets.households += more
-    :weather => sheets.weather += more
-    :slips => sheets.slips += more
-    :absences => sheets.absences += more
-  }
-
-  sheets
+  sheets.replacing(sheet, sheets.text_of(sheet) + more)
 }
 
 fn refusal(sheet: Sheet, row: Str) -> Text {
@@ -87,6 +89,47 @@ test "a file that can't be read as its table is refused, and no row of it is ski
     sheet: :weather,
     reason: "has no days",
   }
+}
+
+table another_row(sheet: Sheet) -> Str {
+  :households => "H3,Cole,200,2027-01-01,50,5"
+  :weather    => "2027-01-03,40,30"
+  :slips      => "S2,H2,2027-01-01,2027-01-02,100,full"
+  :absences   => "H1,2027-01-01,2027-01-02"
+}
+
+// A valid file, with a column at each end that the program has no use for.
+fn with_notes(sheet: Sheet, note: Str) -> Text {
+  sheets = sheets_with(sheet, another_row(sheet))
+  sheets.text_of(sheet).lines().map(line => ",{line},{note}\n").join("")
+}
+
+fn Records.row_count(self, sheet: Sheet) -> Int {
+  match sheet {
+    :households => @accounts.size
+    :weather => [0, 1, 2].count(at => @weather.reaches(day(at)) and @weather.reaches(day(at + 1)))
+    :slips => @accounts.sum(account => account.slips.size)
+    :absences => @accounts.sum(account => account.absences.size)
+  }
+}
+
+test "wherever two stray quotes fall, every row is read or the file is refused" {
+  sheet = each(Sheet.all)
+  text = with_notes(sheet, "note")
+  for start in 0..text.size {
+    for end in start..text.size {
+      damaged = "{text[..start]}\"{text[start..end]}\"{text[end..]}"
+      records = parse(sheets_with(sheet, "").replacing(sheet, damaged)) catch _ { continue }
+      expect records.row_count(sheet) == text.lines().size - 1
+    }
+  }
+}
+
+test "a spreadsheet's note of several lines is allowed" {
+  sheet = each(Sheet.all)
+  sheets = sheets_with(sheet, another_row(sheet))
+  noted = sheets.replacing(sheet, with_notes(sheet, "\"Side door, by the shed\nOrono, Maine\""))
+  expect parse(noted).row_count(sheet) == parse(sheets).row_count(sheet)
 }
 
 test "the weather has to run from every opening to the next round" {
