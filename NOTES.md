@@ -52,5 +52,7 @@ The records:
   kind of space around them. A copy may differ only in `received`, and the earliest counts.
 - One bad row refuses the run. That includes a slip that reuses a number, is dated before its
   household opens or is for more than the tank holds, and a gap in the weather.
+- Other columns are ignored, and a quoted cell may have several lines. But if two of a row's lines
+  each have a whole row's commas, it's refused, since stray quotes have probably joined two rows.
 - Gallons have at most one decimal place, and a K-factor two. Tanks go up to 100,000 gallons,
   K-factors to 1,000, and temperatures from -150 to 150 °F.

@@ -65,12 +65,22 @@ fn Sheet.invalid(self, line: Int, reason: Str) -> Invalid {
   Invalid { sheet: self, reason: "line {line}: {reason}" }
 }
 
+// To CSV, all that's between two stray quotes, such as ditto marks, is one cell. That would lose
+// rows. Unlike a note of several lines, it leaves more than one line that's as wide as a whole row.
+fn Sheet.check_quotes(self, line: Int, cells: [Text], columns: Int) {
+  if not cells.any(cell => cell.has('\n')) { return }
+  if cells.join(",").lines().count(typed => typed.count(",") + 1 >= columns) > 1 {
+    fail @invalid(line, "a quote here seems to run on into the rows below")
+  }
+}
+
 // Returns each row with its line number.
 fn rows<T: csv.Csv + Owned>(sheet: Sheet, text: Str) -> List<(Int, T)> {
   var found = List<(Int, T)>()
   options = csv.RecordOptions { trim_cells: true }
   {
     var reader = csv.named_reader(text, ',')
+    sheet.check_quotes(reader.line, reader.names, csv.column_names<T>().size)
     reader.rename_columns(name => name.trim().lower_ascii())
     for column in csv.column_names<T>() {
       if not reader.names.has(column) {
@@ -80,6 +90,7 @@ fn rows<T: csv.Csv + Owned>(sheet: Sheet, text: Str) -> List<(Int, T)> {
 
     while reader.next() {
       if reader.row.all(cell => cell.is_blank()) { continue }
+      sheet.check_quotes(reader.line, reader.row, reader.names.size)
       found.push((reader.line, reader.decode<T>(options)))
     }
   } catch e {
