@@ -93,6 +93,14 @@ test "ditto marks don't take a dry household off the review list" with scenarios
   })
 }
 
+test "a copy with a zero-width space in its number doesn't hide a dry date" with scenarios {
+  with_example(() => {
+    pasted = "S101\u{200b},H1,2026-12-28,2027-01-06,100,partial\n"
+    write_file("example/slips.csv", concat([slips, pasted]))
+    expect run_command("review example --on 2027-01-11").stdout == expected_review.utf8_lossy()
+  })
+}
+
 test "a winter is replayed" with scenarios {
   with_example(() => {
     expect run_command("replay") == CommandResult { stdout: expected_replay.utf8_lossy() }
