@@ -48,6 +48,33 @@ test "a copy counts once, whatever its alphabet or the spaces around it" {
   expect refusal(:slips, "\u{a0},{delivery}") == "line 3: the number is blank"
 }
 
+// Every character that shows as nothing, or as a gap.
+fn unseen() -> List<Char> {
+  List
+    .filled_by(0x110000, code => u32(code))
+    .filter_map(code => Char.of(code))
+    .filter(c => c.is_space() or unicode.is_default_ignorable(c) or unicode.category(c) == :control)
+}
+
+// Spellings that a person would read as "A 7".
+fn lookalikes(c: Char) -> List<Text> {
+  ["{c}A 7", "A 7{c}", "{c} A 7 {c}", if c.is_space() { "A{c}7" } else { "A{c} {c}7" }]
+}
+
+test "what can't be seen never makes a second slip" {
+  delivery = "H2,2027-01-01,2027-01-09,100,partial"
+  copies = unseen().flat_map(lookalikes).map(number => "\"{number}\",{delivery}\n").join("")
+  records = parse(sheets_with(:slips, "A 7,{delivery}\n{copies}A 8,{delivery}"))
+  expect records.accounts[1].slips.size == 2
+}
+
+test "what can't be seen never makes a second household" {
+  home = "Cole,200,2027-01-01,50,5"
+  for id in unseen().flat_map(lookalikes) {
+    expect refusal(:households, "A 7,{home}\n\"{id}\",{home}").ends_with("is listed twice")
+  }
+}
+
 test "bad households are refused" {
   expect refusal(:households, "H1,Cole,200,2027-01-01,50,5") == "line 4: H1 is listed twice"
   expect refusal(:households, "H3,Cole,200,2027-01-01,201,5").contains("from 0 to tank_gallons")
