@@ -48,8 +48,11 @@ Both versions:
 - In a replay, the week's real weather serves as its forecast.
 
 The records:
-- Slip numbers are shared by the whole office. Their case is ignored, in any alphabet, and so is any
-  kind of space around them. A copy may differ only in `received`, and the earliest counts.
+- Slip numbers are shared by the whole office. Their case is ignored, in any alphabet, and so is all
+  that can't be seen: invisible characters, spaces around them, and the width of a gap inside them.
+  A copy may differ only in `received`, and the earliest counts.
+- Two households whose ids differ only in what can't be seen are refused. A slip or an absence has
+  to spell its household's id exactly.
 - One bad row refuses the run. That includes a slip that reuses a number, is dated before its
   household opens or is for more than the tank holds, and a gap in the weather.
 - Other columns are ignored, and a quoted cell may have several lines. But if two of a row's lines

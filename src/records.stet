@@ -104,14 +104,26 @@ fn rows<T: csv.Csv + Owned>(sheet: Sheet, text: Str) -> List<(Int, T)> {
   found
 }
 
+fn is_visible(c: Char) -> Bool {
+  not unicode.is_default_ignorable(c) and unicode.category(c) != :control
+}
+
+// What a person sees of an id: nothing invisible, and one plain space between its words.
+fn as_seen(typed: Str) -> Text {
+  unicode.words(typed)
+    .map(word => unicode.split_where(word, c => not is_visible(c)).join(""))
+    .filter(word => not word.is_empty())
+    .join(" ")
+}
+
 fn parse_households(text: Str) -> Map<Text, Account> {
   claim if succeeds {
     every id, account in result { account.household.id == id and account.slips.is_empty() }
   }
 
-  var accounts = Map<Text, Account>()
+  var accounts = Map<Text, Account>(), seen = Set<Text>()
   for (line, household) in rows<Household>(:households, text) {
-    if accounts.has(household.id) {
+    if not seen.add(as_seen(household.id)) {
       fail Sheet.households.invalid(line, "{household.id} is listed twice")
     }
 
@@ -139,8 +151,8 @@ fn parse_weather(text: Str) -> Weather {
   Weather(first.date, days.map(((_, row)) => Temperatures { high: row.high, low: row.low }))
 }
 
-// A copy that was typed as s101, or pasted with a no-break space after it, is still slip S101.
-fn slip_number(typed: Str) -> Id? { Id.of(unicode.upper(unicode.name_key(typed))) }
+// A copy that was typed as s101, or pasted with a zero-width space after it, is still slip S101.
+fn slip_number(typed: Str) -> Id? { Id.of(unicode.upper(unicode.name_key(as_seen(typed)))) }
 
 spec fn is_filed(row: Slip, accounts: Map<Text, Account>) -> Bool {
   accounts.get(row.household) is some(account) and any _, filed in account.slips {
