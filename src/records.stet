@@ -155,21 +155,33 @@ fn parse_weather(text: Str) -> Weather {
 fn slip_number(typed: Str) -> Id? { Id.of(unicode.upper(unicode.name_key(as_seen(typed)))) }
 
 spec fn is_filed(row: Slip, accounts: Map<Text, Account>) -> Bool {
-  accounts.get(row.household) is some(account) and any _, filed in account.slips {
-    filed.delivered == row.delivered
-      and filed.gallons == row.gallons
-      and filed.fill == row.fill
-      and filed.received <= row.received
+  accounts.get(row.household) is some(account)
+    and slip_number(row.number) is some(number)
+    and account.slips.get(number) is some(filed)
+    and filed.delivered == row.delivered
+    and filed.gallons == row.gallons
+    and filed.fill == row.fill
+    and filed.received <= row.received
+}
+
+spec fn has_only(accounts: Map<Text, Account>, slips: [(Int, Slip)]) -> Bool {
+  every _, account in accounts {
+    every number, _ in account.slips {
+      any (_, row) in slips { slip_number(row.number) == number }
+    }
   }
 }
 
 fn add_slips(edit accounts: Map<Text, Account>, text: Str) {
   proved require every _, account in accounts { account.slips.is_empty() }
 
-  // No row is dropped, or filed with another household.
+  // No row is dropped, filed with another household, or taken for a slip with another number.
   claim if succeeds {
     every (_, row) in rows<Slip>(:slips, text) { is_filed(row, accounts) }
   }
+
+  // Nothing is filed under a number that no row has, so rows that share one make a single slip.
+  claim if succeeds { has_only(accounts, rows<Slip>(:slips, text)) }
 
   // No slip number counts for two households.
   claim if succeeds {
@@ -184,6 +196,7 @@ fn add_slips(edit accounts: Map<Text, Account>, text: Str) {
   slips = rows<Slip>(:slips, text)
   for done, (line, row) in slips {
     invariant every (_, seen) in slips[..done] { is_filed(seen, accounts) }
+    invariant has_only(accounts, slips)
     invariant every id, account in accounts {
       every number, _ in account.slips { owners.get(number) == id }
     }
