@@ -34,6 +34,21 @@ pub data Records { accounts: List<Account>, weather: Weather }
 
 // One bad row refuses them all, since a row that's skipped could hide an empty tank.
 pub fn parse(sheets: Sheets) -> Records {
+  // Every household's row has an account, and every slip's row is in its household's.
+  claim if succeeds {
+    every (_, row) in rows<Household>(:households, sheets.households) {
+      any account in result.accounts { account.household == row }
+    }
+  }
+
+  claim if succeeds {
+    every (_, row) in rows<Slip>(:slips, sheets.slips) {
+      any account in result.accounts {
+        account.household.id == row.household and holds(account, row)
+      }
+    }
+  }
+
   var accounts = parse_households(sheets.households)
   weather = parse_weather(sheets.weather)
   add_slips(edit accounts, sheets.slips)
@@ -121,8 +136,17 @@ fn parse_households(text: Str) -> Map<Text, Account> {
     every id, account in result { account.household.id == id and account.slips.is_empty() }
   }
 
+  claim if succeeds {
+    every (_, row) in rows<Household>(:households, text) { result.get(row.id)?.household == row }
+  }
+
   var accounts = Map<Text, Account>(), seen = Set<Text>()
-  for (line, household) in rows<Household>(:households, text) {
+  households = rows<Household>(:households, text)
+  for done, (line, household) in households {
+    invariant every (_, row) in households[..done] {
+      seen.has(as_seen(row.id)) and accounts.get(row.id)?.household == row
+    }
+
     if not seen.add(as_seen(household.id)) {
       fail Sheet.households.invalid(line, "{household.id} is listed twice")
     }
@@ -155,8 +179,11 @@ fn parse_weather(text: Str) -> Weather {
 fn slip_number(typed: Str) -> Id? { Id.of(unicode.upper(unicode.name_key(as_seen(typed)))) }
 
 spec fn is_filed(row: Slip, accounts: Map<Text, Account>) -> Bool {
-  accounts.get(row.household) is some(account)
-    and slip_number(row.number) is some(number)
+  accounts.get(row.household) is some(account) and holds(account, row)
+}
+
+spec fn holds(account: Account, row: Slip) -> Bool {
+  slip_number(row.number) is some(number)
     and account.slips.get(number) is some(filed)
     and filed.delivered == row.delivered
     and filed.gallons == row.gallons
@@ -174,6 +201,10 @@ spec fn has_only(accounts: Map<Text, Account>, slips: [(Int, Slip)]) -> Bool {
 
 fn add_slips(edit accounts: Map<Text, Account>, text: Str) {
   proved require every _, account in accounts { account.slips.is_empty() }
+
+  claim every id: Text {
+    accounts.get(id)?.household == (old accounts).get(id)?.household
+  }
 
   // No row is dropped, filed with another household, or taken for a slip with another number.
   claim if succeeds {
@@ -220,6 +251,14 @@ fn add_slips(edit accounts: Map<Text, Account>, text: Str) {
 }
 
 fn add_absences(edit accounts: Map<Text, Account>, text: Str) {
+  claim every id: Text {
+    accounts.get(id)?.household == (old accounts).get(id)?.household
+  }
+
+  claim every id: Text {
+    identical(accounts.get(id)?.slips, (old accounts).get(id)?.slips)
+  }
+
   for (line, absence) in rows<Absence>(:absences, text) {
     edit account = accounts.get(absence.household)
       else fail Sheet.absences.invalid(line, "there's no household {absence.household}")
