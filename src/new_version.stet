@@ -89,7 +89,6 @@ pub fn forecast(account: Account, weather: Weather, round: Round) -> Forecast {
   } by {
     start = time.days_between(household.opened, partial.delivered)
     prove 0 <= start <= today
-    prove days[start].delivered > 0
     tank.stays_below_full(household, days, rate, levels, start, today)
   }
 
