@@ -1,6 +1,28 @@
 # Notes
 
 ## Open questions
+- Should the new version be slower to believe that a home burns little? We follow the rules below.
+  But in each of these cases, a 250-gallon tank with under a week's oil is on neither delivery list
+  and isn't reviewed. Each has 40 degree days a day, and a true K-factor of 5 unless it says.
+  - The opening gauge reads 30 gallons low, and the tank is filled that day. K doubles to 10, though
+    nothing has burned, and a later partial delivery fools the old version too. We'd advise letting
+    a span of under 1,500 degree days slow the rate no further than the starting one. That mends this
+    case, and makes the new lists 1.5% longer in `replay --households 10000`.
+  - The tank stood dry for three weeks before its last fill. That looks like thrift, so it later
+    shows 127 gallons where it has 50. A fill of nearly the whole tank could be kept from slowing
+    the rate.
+  - A fill's slip is still out when the next fill's is in. It shows 146 gallons where it has 42.
+  - A home with a K of 4 was guessed at 6, and only gets partial deliveries, so it never learns. It
+    shows 158 gallons where it has 50. The rate could be raised to the least that fits its slips.
+- Is it one delivery if two slips agree in household, date and gallons, but are numbered S101 and
+  S-101, or 0101 and 101? We count both, as we do for two that together are more than the tank holds.
+  In the example, such a copy hides H1's dry date. We could refuse the pair, or review the household.
+- Should the report name slips that are dated after the round? They're left out silently, so that a
+  past round can be reviewed. But so is one whose year was mistyped as 2072.
+- Should a small partial delivery that wouldn't have fit reset the level? It does, to be safe. So 25
+  gallons, three days after a full tank of 250, shows as 25 gallons and about to run dry.
+- Should the C module's rounding be mended? We leave it. It can give a dry date with under one degree
+  day's oil left, which only adds a household to the review list.
 - Do the rules about partial deliveries, delivery dates and unrecorded oil (1, 2 and 5) bind the old
   C module too? We assume not, since those faults are why it's being replaced. It takes every
   delivery for a fill, made on the day that its slip arrived. It's still given each slip only once.
@@ -45,6 +67,7 @@ Both versions:
 - The review list also has every household that's on just one version's delivery list. It's in order
   of the earlier dry date, and then the lower level.
 - A household that opens after the round is named at the end, and not forecast.
+- A household's notes go back to its last fill but one. A slip is noted as late if it took over a day.
 - In a replay, the week's real weather serves as its forecast.
 
 The records:
@@ -57,5 +80,6 @@ The records:
   household opens or is for more than the tank holds, and a gap in the weather.
 - Other columns are ignored, and a quoted cell may have several lines. But if two of a row's lines
   each have a whole row's commas, it's refused, since stray quotes have probably joined two rows.
+- A file that's a link to somewhere outside the folder isn't read.
 - Gallons have at most one decimal place, and a K-factor two. Tanks go up to 100,000 gallons,
   K-factors to 1,000, and temperatures from -150 to 150 °F.

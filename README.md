@@ -40,8 +40,9 @@ The default winter's replay ends like this.
     The old version missed 23, with 82 on its lists in all.
     The new version missed 0, with 197 on its lists in all.
 
-In other winters the new one misses a few too: no record shows that a home has begun to burn more,
-until its next fill.
+With 10,000 households the new one misses about 1 need in 40, and hardly any of those are on the
+review list. That's mostly because no record shows that a home has begun to burn more, until its
+next fill.
 
 ## The records
 A folder has four CSV files, as in example/.
@@ -58,7 +59,8 @@ the output can't be written.
 
 ## What's proved
 The numbers are those of the rules in NOTES.md. The proofs are about runs that finish, and don't
-rule out a panic.
+rule out a panic. They're also about estimates, and not real tanks: if the learned rate is too slow,
+a household can run dry without being on any list. NOTES.md's first question has four such cases.
 
 **Partial deliveries (1), in the new version.** After a partial delivery, the forecast level is
 below full until a slip says `full`. A rate is only learned up to the last fill, from the opening or
@@ -66,11 +68,11 @@ from a fill at least 1,500 degree days before. All the oil delivered in that spa
 and none from after it. A home that's never filled keeps its starting rate, and no rate is below
 half of that. That the span begins at the *latest* such fill is only tested.
 
-**Slips (2).** Every row that's read from slips.csv is filed with its own household. No number is
-filed twice, or with two households, and a copy keeps the earliest arrival. In the new version, each
-slip that has arrived counts once, on its delivery date, and the forecast is the same however late
-it came. The old version is given each one once, in order of arrival. Turning the file into rows,
-and telling that two spellings are one number, are only tested.
+**Slips (2).** Every row that's read from slips.csv is filed with its own household, under its own
+number. No number is filed twice, or with two households, and a copy keeps the earliest arrival. In
+the new version, each slip that has arrived counts once, on its delivery date, and the forecast is
+the same however late it came. The old version is given each one once, in order of arrival. Turning
+the file into rows, and telling whether two spellings are one number, are only tested.
 
 **Running dry (3 and 4).**
 - The new version's dry date is the first day of the round that its estimate ends at 0. It only
@@ -78,8 +80,9 @@ and telling that two spellings are one number, are only tested.
   lists every household that it expects to run dry, or thinks is dry already.
 - The old version gives a dry date just when the round's cold reaches the point at which the C
   module says that the tank is empty. Which day it names is only tested.
-- Every open account is compared, by each version's own forecast, for the round that was asked for.
-  A household is on the review list if either version gives it a dry date, or only one lists it.
+- Every household that's read from households.csv, and has opened, is compared by each version's own
+  forecast, for the round that was asked for. It's on the review list if either version gives it a
+  dry date, or only one lists it.
 - The report has a table with a row for each household on that list, and `review` prints the whole
   report or exits with an error. The proof stops at the name that begins each row. The other cells,
   the order of the rows and the library that lines them up are only tested.
@@ -95,9 +98,9 @@ given the totals for the opening, for each slip's arrival and for the round.
 - **The C module** has no proofs. Its answers are checked on every call: the totals never fall, a
   level fits its tank, and a tank that it finds empty is past the point at which it empties.
 - **Each version's whole forecast** is tested against a plain model, over tanks, K-factors, opening
-  days and rounds of up to 60 days. That's the main check of the C's arithmetic, the new version's
-  reserve and the K-factor that's shown. `review` is tested against the same models, from CSV files
-  to the printed rows.
+  days and rounds of up to 60 days. That's the main check of the C's arithmetic, the K-factor that's
+  shown, and whom the new version lists besides the dry: the proofs alone would let it list everyone.
+  `review` is tested against the same models, from CSV files to the printed rows.
 - **Reading the files,** refusing bad ones, and the notes beside each household are tested.
 - **The invented winter and the replay** are tested. The replay's counts are worked out again one
   household at a time, and a test keeps the output that's quoted above the same as the program's.
