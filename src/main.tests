@@ -1,6 +1,7 @@
 // These tests run the real main, and the real C, on a simulated machine.
 import server/scenarios { CommandResult, run_command, write_file }
 import ./offices
+import ./samples { day }
 
 const households: [u8] = embed "../example/households.csv"
 const weather: [u8] = embed "../example/weather.csv"
@@ -99,6 +100,82 @@ test "a copy with a zero-width space in its number doesn't hide a dry date" with
     write_file("example/slips.csv", concat([slips, pasted]))
     expect run_command("review example --on 2027-01-11").stdout == expected_review.utf8_lossy()
   })
+}
+
+// The rows of an office's files. Every day from 2026-12-01 has `cold` degree days.
+data SteadyOffice { cold: Int, homes: List<Text>, deliveries: List<Text>, away: List<Text> = [] }
+
+// Replaces the rows of one of the example's files, and keeps its headings.
+fn write_rows(sheet: Sheet, example: [u8], rows: [Text]) {
+  headings = example.cut('\n').0
+  write_file("example/{sheet.file_name()}", concat([headings, "\n", rows.join("\n")]))
+}
+
+fn SteadyOffice.expect_review(self, on: Str, report: Str) {
+  days = List.filled_by(90, number => "{day(number - 31)},{70 - @cold},{60 - @cold}")
+  with_example(() => {
+    write_rows(:households, households, @homes)
+    write_rows(:weather, weather, days)
+    write_rows(:slips, slips, @deliveries)
+    write_rows(:absences, absences, @away)
+    expect run_command("review example --on {on}") == CommandResult { stdout: "{report}\n" }
+  })
+}
+
+test "a low opening gauge doesn't hide a home" with scenarios {
+  // There were really 100 gallons at the opening.
+  office = SteadyOffice {
+    cold: 40,
+    homes: ["H1,Ames,250,2026-12-01,70,5"],
+    deliveries: ["S1,H1,2026-12-01,2026-12-01,150,full", "S2,H1,2026-12-21,2026-12-21,50,partial"],
+  }
+
+  office.expect_review(
+    "2027-01-03",
+    """
+      Round of 2027-01-03, with the next on 2027-01-10
+      Of 1 household, the old version lists 0, the new 1, and both 0.
+
+      Review list, most urgent first: 1
+      Household  Old gal     K  Dry on  List  New gal     K  Dry on      List  Left waiting  Notes
+      H1 Ames        180  7.50  -       no         36  5.00  2027-01-07  yes   by OLD        partial fill
+
+      On both delivery lists, and expected to last: none
+      """,
+  )
+}
+
+test "only a span of 1,500 degree days can slow the rate, though any can speed it up"
+    with scenarios {
+  // H1's span is 1,500, H2's is 1,490 for its day away, and H3's is 500.
+  office = SteadyOffice {
+    cold: 50,
+    homes: [
+      "H1,Ames,250,2026-12-01,250,5", "H2,Baptiste,250,2026-12-01,250,5",
+      "H3,Cyr,250,2026-12-21,250,5",
+    ],
+    deliveries: [
+      "S1,H1,2026-12-31,2026-12-31,200,full", "S2,H2,2026-12-31,2026-12-31,200,full",
+      "S3,H3,2026-12-31,2026-12-31,125,full",
+    ],
+    away: ["H2,2026-12-04,2026-12-04"],
+  }
+
+  office.expect_review(
+    "2027-01-25",
+    """
+      Round of 2027-01-25, with the next on 2027-02-01
+      Of 3 households, the old version lists 3, the new 3, and both 3.
+
+      Review list, most urgent first: 3
+      Household    Old gal     K  Dry on      List  New gal     K  Dry on      List  Left waiting  Notes
+      H2 Baptiste       50  6.25  2027-01-31  yes         0  5.00  2027-01-25  yes                 absence
+      H3 Cyr             0  4.50  2027-01-25  yes         0  4.00  2027-01-25  yes
+      H1 Ames           50  6.25  2027-01-31  yes        82  7.50  -           yes
+
+      On both delivery lists, and expected to last: none
+      """,
+  )
 }
 
 test "a winter is replayed" with scenarios {
