@@ -69,6 +69,11 @@ pub fn ordinary(edit rng: Rng) -> Case {
   }
 }
 
+// An ordinary home, but its weather makes spans fall right on the limits in the rules.
+pub fn borderline(edit rng: Rng) -> Case {
+  Case { ..ordinary(edit rng), pattern: [Cold(10 * rng.between(3, 6))] }
+}
+
 // The rest turn a case into what the program takes.
 pub fn Case.round(self) -> Round { Round { date: @date(@today), next: @date(@next()) } }
 

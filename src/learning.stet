@@ -109,6 +109,10 @@ proof fn half_the_starting_burn(household: Household, cold: Int) {
   }
 }
 
+spec fn Rate.is_slower_than_start(self, household: Household) -> Bool {
+  @gallons.units * household.k_factor.units < 1000 * @degree_days
+}
+
 // Whether this is the rate to learn from `burned` tenths of a gallon in `cold` degree days.
 spec fn Rate.is_learned_from(self, household: Household, burned: Int, cold: Int) -> Bool {
   @degree_days == max(cold, 300)
@@ -142,6 +146,12 @@ pub fn learn(household: Household, days: [Day]) -> Rate {
 
   // No records can make a home seem to burn less than half of what was first thought.
   claim 2 * result.gallons.units * household.k_factor.units >= 1000 * result.degree_days
+
+  // Nor does it seem to burn any less, until it's filled 1,500 degree days or more after its
+  // opening.
+  claim if result.is_slower_than_start(household) {
+    days.find_last_where(day => day.is_filled) is some(last) and cold_before(days, last) >= 1500
+  }
 
   start = starting_rate(household)
   known = marks(household, days)

@@ -32,7 +32,8 @@ fn Case.rate(self) -> (Int, Int) {
   cold = @cold(start else 0, end)
   missing = max(300 - cold, 0)
   slowest = (500 * (cold + missing)).ceil_div(@k_factor)
-  (max(burned + (1000 * missing).ceil_div(@k_factor), slowest), cold + missing)
+  (oil, lasts) = (max(burned + (1000 * missing).ceil_div(@k_factor), slowest), cold + missing)
+  if cold < 1500 and oil * @k_factor < 1000 * lasts { (1000, @k_factor) } else { (oil, lasts) }
 }
 
 pub fn newer(case: Case) -> Forecast {
@@ -104,4 +105,9 @@ test "each forecast agrees with its plain model" (case: Case) { check(case) }
 test "each forecast agrees with its plain model for ordinary homes" {
   var rng = random.new(1)
   for _ in 0..1000 { check(cases.ordinary(edit rng)) }
+}
+
+test "each forecast agrees with its plain model at the edges of the rules" {
+  var rng = random.new(1)
+  for _ in 0..2000 { check(cases.borderline(edit rng)) }
 }
