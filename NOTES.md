@@ -4,10 +4,6 @@
 - Should the new version be slower to believe that a home burns little? We follow the rules below.
   But in each of these cases, a 250-gallon tank with under a week's oil is on neither delivery list
   and isn't reviewed. Each has 40 degree days a day, and a true K-factor of 5 unless it says.
-  - The opening gauge reads 30 gallons low, and the tank is filled that day. K doubles to 10, though
-    nothing has burned, and a later partial delivery fools the old version too. We'd advise letting
-    a span of under 1,500 degree days slow the rate no further than the starting one. That mends this
-    case, and makes the new lists 1.5% longer in `replay --households 10000`.
   - The tank stood dry for three weeks before its last fill. That looks like thrift, so it later
     shows 127 gallons where it has 50. A fill of nearly the whole tank could be kept from slowing
     the rate.
@@ -39,6 +35,7 @@
 4. The new version never leaves a household off its list while expecting it to run dry.
 5. No household is credited with oil that the records don't show.
 6. Both versions work from the same weather totals, which are the C module's.
+7. A short span never makes a home seem to burn less than we first thought.
 
 ## Other rules
 The new version:
@@ -52,6 +49,8 @@ The new version:
 - If that's under 300 degree days, the starting K-factor makes up the rest, with its oil rounded up
   to a tenth of a gallon. The rate is never below half the starting one. A home that's never filled
   keeps its starting rate.
+- A span of under 1,500 degree days may speed the rate up, but may not slow it. If it would give a
+  slower rate than the starting one, exactly the starting one is used.
 - Each day's burn is rounded up to a tenth of a gallon. A tank is dry on a day that it ends at 0.
 - A household is listed if its level at the next round would be under its reserve. That's a tenth of
   the tank, plus the lesser of a quarter tank and 15% of the burn since the last known level.

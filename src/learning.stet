@@ -115,11 +115,17 @@ spec fn Rate.is_slower_than_start(self, household: Household) -> Bool {
 
 // Whether this is the rate to learn from `burned` tenths of a gallon in `cold` degree days.
 spec fn Rate.is_learned_from(self, household: Household, burned: Int, cold: Int) -> Bool {
-  @degree_days == max(cold, 300)
-    and @gallons.units == max(
-      burned + starting_burn(household, @degree_days - cold),
-      starting_burn(household, @degree_days).ceil_div(2),
-    )
+  degree_days = max(cold, 300)
+  tenths = max(
+    burned + starting_burn(household, degree_days - cold),
+    starting_burn(household, degree_days).ceil_div(2),
+  )
+
+  if cold < 1500 and tenths * household.k_factor.units < 1000 * degree_days {
+    @gallons == 100 and @degree_days == household.k_factor.units
+  } else {
+    @gallons.units == tenths and @degree_days == degree_days
+  }
 }
 
 pub fn learn(household: Household, days: [Day]) -> Rate {
@@ -164,6 +170,9 @@ pub fn learn(household: Household, days: [Day]) -> Rate {
   // A few mild days say little, so the starting rate makes up the evidence that's missing.
   degree_days = max(cold, least_evidence)
   gallons = latest.burned - earlier.burned + start.burn(degree_days - cold)
+
+  // Over a short span, a gauge that read low looks just like thrift.
+  if cold < memory and gallons < start.burn(degree_days) { return start }
 
   proof half_the_starting_burn(household, degree_days)
 

@@ -10,7 +10,8 @@ fn learned(opening_gallons: Gallons, slips: [Slip]) -> KFactor {
 
 test "a fill shows what was burned since the opening reading" {
   expect learned(200, [slip(1, 20, 150, :full)]) == 4
-  expect learned(150, [slip(1, 20, 150, :full)]) == 6
+  expect learned(150, [slip(1, 20, 200, :full)]) == 4
+  expect learned(150, [slip(1, 20, 125, :partial), slip(2, 50, 175, :full)]) == 6
 }
 
 test "a partial delivery counts toward the next fill, and isn't taken for one" {
@@ -37,7 +38,17 @@ test "the rate never falls below half of the starting one" {
   expect learned(200, [slip(1, 50, 1, :full)]) == 10
 
   // The gauge must have been wrong, since this tank would have gained oil by itself.
-  expect learned(20, [slip(1, 20, 100, :full)]) == 10
+  expect learned(20, [slip(1, 50, 100, :full)]) == 10
+}
+
+test "a short span that would slow the rate leaves it exactly as it started" {
+  expect learned(150, [slip(1, 20, 150, :full)]) == 5
+  expect learned(20, [slip(1, 20, 100, :full)]) == 5
+
+  account = account_with(20, [slip(1, each(0, 9, 49), 100, :full)])
+  household = Household { ..account.household, k_factor: each(0.01, 7, 700, 1000) }
+  days = diary.write(account, steady_cold(), week_from(100))
+  expect learn(household, days).k_factor() == household.k_factor
 }
 
 test "an absence isn't mistaken for thrift" {

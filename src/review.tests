@@ -16,10 +16,10 @@ test "the list has the dry and the disputed, most urgent first" {
 test "a household is reviewed if only the old version expects it to run dry, and neither lists it" {
   // The fill shows a K-factor of 10, and the old version only gets as far as 7.5.
   weather = weather_of(List.filled(100, 50))
-  round = Round { date: day(10), next: day(40) }
-  comparisons = compare_all([account_with(200, [slip(1, 10, 50, :full)])], weather, round)
+  round = Round { date: day(30), next: day(60) }
+  comparisons = compare_all([account_with(200, [slip(1, 30, 150, :full)])], weather, round)
   [home] = review_list(comparisons, round) else panic("it should be reviewed")
-  expect home.older.dry_on == day(39) and home.newer.dry_on is none
+  expect home.older.dry_on == day(59) and home.newer.dry_on is none
   expect not home.older.is_listed and not home.newer.is_listed
 }
 

@@ -6,10 +6,10 @@ Round       Degree days  Old lists  New lists  Reviewed  Need oil  Old misses  N
 2026-11-30          233          5          6         3         1           0           0
 2026-12-07          323          3          6         5         2           1           0
 2026-12-14          331          6         13        12         2           2           0
-2026-12-21          299          6         12        12         1           0           0
-2026-12-28          303          6          9        10         3           1           0
-2027-01-04          368          2         11        11         1           1           0
-2027-01-11          315          5         15        14         4           2           0
+2026-12-21          299          6         13        13         1           0           0
+2026-12-28          303          6         10        10         3           1           0
+2027-01-04          368          2         12        12         1           1           0
+2027-01-11          315          5         16        15         4           2           0
 2027-01-18          299          6         14        13         4           1           0
 2027-01-25          402          4         15        15         3           2           0
 2027-02-01          421          4         12        13         5           4           0
@@ -50,4 +50,4 @@ Round       Household    Dry on      Left waiting  Reviewed  Notes
 
 A household needed oil before the next round 40 times.
 The old version missed 23, with 82 on its lists in all.
-The new version missed 0, with 197 on its lists in all.
+The new version missed 0, with 201 on its lists in all.
