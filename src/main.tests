@@ -178,6 +178,61 @@ test "only a span of 1,500 degree days can slow the rate, though any can speed i
   )
 }
 
+test "a home that stood dry isn't taken for a thrifty one" with scenarios {
+  office = SteadyOffice {
+    cold: 40,
+    homes: ["H1,Ames,250,2026-12-01,250,5"],
+    deliveries: ["S1,H1,2027-01-22,2027-01-22,250,full"],
+  }
+
+  office.expect_review(
+    "2027-02-16",
+    """
+      Round of 2027-02-16, with the next on 2027-02-23
+      Of 1 household, the old version lists 0, the new 1, and both 0.
+
+      Review list, most urgent first: 1
+      Household  Old gal     K  Dry on  List  New gal     K  Dry on      List  Left waiting  Notes
+      H1 Ames         99  6.66  -       no         50  5.00  2027-02-22  yes   by OLD
+
+      On both delivery lists, and expected to last: none
+      """,
+  )
+}
+
+test "no span slows the rate if it counts a fill of nine tenths of the tank" with scenarios {
+  // H2's fill is just too small, H3's begins its span, and H4's comes on two slips.
+  office = SteadyOffice {
+    cold: 40,
+    homes: [
+      "H1,Ames,250,2026-12-01,250,5", "H2,Baptiste,250,2026-12-01,250,5",
+      "H3,Cyr,250,2026-12-01,10,5", "H4,Dang,250,2026-12-01,250,5",
+    ],
+    deliveries: [
+      "S1,H1,2027-01-10,2027-01-10,225,full", "S2,H2,2027-01-10,2027-01-10,224.9,full",
+      "S3,H3,2026-12-02,2026-12-02,248,full", "S4,H3,2027-01-11,2027-01-11,200,full",
+      "S5,H4,2027-01-10,2027-01-10,100,partial", "S6,H4,2027-01-10,2027-01-10,125,full",
+    ],
+  }
+
+  office.expect_review(
+    "2027-02-19",
+    """
+      Round of 2027-02-19, with the next on 2027-02-26
+      Of 4 households, the old version lists 4, the new 4, and both 4.
+
+      Review list, most urgent first: 4
+      Household    Old gal     K  Dry on      List  New gal     K  Dry on      List  Left waiting  Notes
+      H1 Ames            0  6.06  2027-02-19  yes         0  5.00  2027-02-19  yes
+      H2 Baptiste        0  6.06  2027-02-19  yes        22  7.11  2027-02-22  yes
+      H3 Cyr             0  5.63  2027-02-19  yes        55  8.00  -           yes
+      H4 Dang           36  7.50  2027-02-25  yes         0  5.00  2027-02-19  yes                 partial fill
+
+      On both delivery lists, and expected to last: none
+      """,
+  )
+}
+
 test "a winter is replayed" with scenarios {
   with_example(() => {
     expect run_command("replay") == CommandResult { stdout: expected_replay.utf8_lossy() }
