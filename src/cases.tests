@@ -69,9 +69,14 @@ pub fn ordinary(edit rng: Rng) -> Case {
   }
 }
 
-// An ordinary home, but its weather makes spans fall right on the limits in the rules.
+// An ordinary home, but its spans and deliveries often fall right on the limits in the rules.
 pub fn borderline(edit rng: Rng) -> Case {
-  Case { ..ordinary(edit rng), pattern: [Cold(10 * rng.between(3, 6))] }
+  var case = Case { ..ordinary(edit rng), pattern: [Cold(10 * rng.between(3, 6))] }
+  for edit one in case.deliveries {
+    if rng.chance(0.3) { one.share = 1800 + rng.between(-1, 1) }
+  }
+
+  case
 }
 
 // The rest turn a case into what the program takes.

@@ -54,6 +54,10 @@ spec fn burned_before_fill(household: Household, days: [Day], at: Int) -> Int {
     - household.tank_gallons.units
 }
 
+spec fn shows_nearly_empty(day: Day, household: Household) -> Bool {
+  day.is_filled and 10 * day.delivered.units >= 9 * household.tank_gallons.units
+}
+
 spec fn is_mark_of(mark: Mark, household: Household, days: [Day], at: Int) -> Bool {
   mark.cold == cold_before(days, at)
     and mark.burned.units == burned_before_fill(household, days, at)
@@ -157,6 +161,14 @@ pub fn learn(household: Household, days: [Day]) -> Rate {
   // opening.
   claim if result.is_slower_than_start(household) {
     days.find_last_where(day => day.is_filled) is some(last) and cold_before(days, last) >= 1500
+  }
+
+  // The same goes after any fill that found the tank nearly empty.
+  claim every at, day in days {
+    if shows_nearly_empty(day, household) and result.is_slower_than_start(household) {
+      days.find_last_where(later => later.is_filled) is some(last)
+        and cold_before(days, last) - cold_before(days, at) >= 1500
+    }
   }
 
   start = starting_rate(household)

@@ -23,6 +23,10 @@ fn Case.last_fill(self, is_wanted: fn(Int) -> Bool) -> Int? {
   @known().filter(one => one.fill == :full and is_wanted(one.on)).map(one => Int(one.on)).max()
 }
 
+fn Case.oil_on(self, number: Int) -> Int {
+  @known().sum(one => if one.on == number { @oil(one) } else { 0 })
+}
+
 // Returns some oil, and the degree days that it lasts.
 fn Case.rate(self) -> (Int, Int) {
   end = @last_fill(_ => true) else return (1000, @k_factor)
@@ -33,7 +37,9 @@ fn Case.rate(self) -> (Int, Int) {
   missing = max(300 - cold, 0)
   slowest = (500 * (cold + missing)).ceil_div(@k_factor)
   (oil, lasts) = (max(burned + (1000 * missing).ceil_div(@k_factor), slowest), cold + missing)
-  if cold < 1500 and oil * @k_factor < 1000 * lasts { (1000, @k_factor) } else { (oil, lasts) }
+  nearly_empty = @last_fill(on => on > (start else -1) and 10 * @oil_on(on) >= 9 * @capacity)
+  may_slow = cold >= 1500 and nearly_empty is none
+  if may_slow or oil * @k_factor >= 1000 * lasts { (oil, lasts) } else { (1000, @k_factor) }
 }
 
 pub fn newer(case: Case) -> Forecast {
