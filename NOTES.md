@@ -4,9 +4,6 @@
 - Should the new version be slower to believe that a home burns little? We follow the rules below.
   But in each of these cases, a 250-gallon tank with under a week's oil is on neither delivery list
   and isn't reviewed. Each has 40 degree days a day, and a true K-factor of 5 unless it says.
-  - The tank stood dry for three weeks before its last fill. That looks like thrift, so it later
-    shows 127 gallons where it has 50. A fill of nearly the whole tank could be kept from slowing
-    the rate.
   - A fill's slip is still out when the next fill's is in. It shows 146 gallons where it has 42.
   - A home with a K of 4 was guessed at 6, and only gets partial deliveries, so it never learns. It
     shows 158 gallons where it has 50. The rate could be raised to the least that fits its slips.
@@ -35,7 +32,8 @@
 4. The new version never leaves a household off its list while expecting it to run dry.
 5. No household is credited with oil that the records don't show.
 6. Both versions work from the same weather totals, which are the C module's.
-7. A short span never makes a home seem to burn less than we first thought.
+7. A short span, or one in which the tank was nearly empty at a fill, never makes a home seem to burn
+   less than we first thought.
 
 ## Other rules
 The new version:
@@ -51,6 +49,8 @@ The new version:
   keeps its starting rate.
 - A span of under 1,500 degree days may speed the rate up, but may not slow it. If it would give a
   slower rate than the starting one, exactly the starting one is used.
+- So it is with a span of any length, if it counts the oil of a day that has a `full` slip, and whose
+  deliveries total at least nine tenths of the tank. The fill that begins a span isn't counted in it.
 - Each day's burn is rounded up to a tenth of a gallon. A tank is dry on a day that it ends at 0.
 - A household is listed if its level at the next round would be under its reserve. That's a tenth of
   the tank, plus the lesser of a quarter tank and 15% of the burn since the last known level.

@@ -38,7 +38,7 @@ The default winter's replay ends like this.
 
     A household needed oil before the next round 40 times.
     The old version missed 23, with 82 on its lists in all.
-    The new version missed 0, with 201 on its lists in all.
+    The new version missed 0, with 204 on its lists in all.
 
 With 10,000 households the new one misses about 1 need in 40, and hardly any of those are on the
 review list. That's mostly because no record shows that a home has begun to burn more, until its
@@ -60,7 +60,7 @@ the output can't be written.
 ## What's proved
 The numbers are those of the rules in NOTES.md. The proofs are about runs that finish, and don't
 rule out a panic. They're also about estimates, and not real tanks: if the learned rate is too slow,
-a household can run dry without being on any list. NOTES.md's first question has three such cases.
+a household can run dry without being on any list. NOTES.md's first question has two such cases.
 
 **Partial deliveries (1), in the new version.** After a partial delivery, the forecast level is
 below full until a slip says `full`. A rate is only learned up to the last fill, from the opening or

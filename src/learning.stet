@@ -40,7 +40,8 @@ const memory = 1500
 const least_evidence = 300
 
 // Running totals since the opening, on a morning when the level was known and not just estimated.
-data Mark { cold: Size, burned: Gallons }
+// `large_fills` counts those that found the tank nearly empty.
+data Mark { cold: Size, burned: Gallons, large_fills: Size }
 
 spec fn cold_before(days: [Day], at: Int) -> Int {
   days.first_items(max(at, 0)).sum(day => day.cold)
@@ -58,16 +59,33 @@ spec fn shows_nearly_empty(day: Day, household: Household) -> Bool {
   day.is_filled and 10 * day.delivered.units >= 9 * household.tank_gallons.units
 }
 
+spec fn large_fills_through(household: Household, days: [Day], at: Int) -> Int {
+  days.first_items(max(at + 1, 0)).count(day => shows_nearly_empty(day, household))
+}
+
+// A span counts every large fill that's later than its first day, and not after its last.
+proof fn span_counts_large_fill(household: Household, days: [Day], at: Int, last: Int) {
+  require 0 <= at <= last < days.size, shows_nearly_empty(days[at], household)
+
+  claim large_fills_through(household, days, last) > 0
+  claim every first in 0..days.size {
+    if cold_before(days, first) < cold_before(days, at) {
+      large_fills_through(household, days, first) < large_fills_through(household, days, last)
+    }
+  }
+}
+
 spec fn is_mark_of(mark: Mark, household: Household, days: [Day], at: Int) -> Bool {
   mark.cold == cold_before(days, at)
     and mark.burned.units == burned_before_fill(household, days, at)
+    and mark.large_fills == large_fills_through(household, days, at)
 }
 
 // The level is only known at the opening and after a fill. A partial delivery makes no mark, but
 // its oil counts as burned by the time of the next one.
 fn marks(household: Household, days: [Day]) -> List<Mark> {
   claim result.size == 1 + days.count(day => day.is_filled)
-  claim result[0].cold == 0 and result[0].burned == 0
+  claim result[0].cold == 0 and result[0].burned == 0 and result[0].large_fills == 0
   claim every number in 1..result.size {
     any at, day in days {
       day.is_filled and is_mark_of(result[number], household, days, at)
@@ -78,20 +96,22 @@ fn marks(household: Household, days: [Day]) -> List<Mark> {
     is_mark_of(result[result.size - 1], household, days, at)
   }
 
-  var found: List<Mark> = [Mark { cold: 0, burned: 0 }]
-  var cold = 0, supplied = household.opening_gallons
+  var found: List<Mark> = [Mark { cold: 0, burned: 0, large_fills: 0 }]
+  var cold = 0, supplied = household.opening_gallons, large_fills = 0
   for done, day in days {
     invariant cold == days[..done].sum(seen => seen.cold)
     invariant supplied.units
       == household.opening_gallons.units + days[..done].sum(seen => seen.delivered.units)
 
+    invariant large_fills == days[..done].count(seen => shows_nearly_empty(seen, household))
     invariant if days[..done].find_last_where(seen => seen.is_filled) is some(at) {
       is_mark_of(found[found.size - 1], household, days, at)
     }
 
     supplied += day.delivered
     if day.is_filled {
-      found.push(Mark { cold, burned: supplied - household.tank_gallons })
+      if day.delivered * 10 >= household.tank_gallons * 9 { large_fills += 1 }
+      found.push(Mark { cold, burned: supplied - household.tank_gallons, large_fills })
     }
 
     cold += day.cold
@@ -105,7 +125,12 @@ spec fn starting_burn(household: Household, cold: Int) -> Int {
   (1000 * cold).ceil_div(household.k_factor.units)
 }
 
-proof fn half_the_starting_burn(household: Household, cold: Int) {
+proof fn compare_with_starting_burn(household: Household, cold: Int) {
+  claim every tenths: Int {
+    (tenths < starting_burn(household, cold)) == (tenths * household.k_factor.units < 1000 * cold)
+  }
+
+  claim if cold >= 300 { starting_burn(household, cold) >= 3 }
   claim every tenths: Int {
     if tenths >= starting_burn(household, cold).ceil_div(2) {
       2 * tenths * household.k_factor.units >= 1000 * cold
@@ -117,15 +142,22 @@ spec fn Rate.is_slower_than_start(self, household: Household) -> Bool {
   @gallons.units * household.k_factor.units < 1000 * @degree_days
 }
 
-// Whether this is the rate to learn from `burned` tenths of a gallon in `cold` degree days.
-spec fn Rate.is_learned_from(self, household: Household, burned: Int, cold: Int) -> Bool {
+// Whether this is the rate to learn from `burned` tenths of a gallon in `cold` degree days,
+// which had so many fills of a nearly empty tank.
+spec fn Rate.is_learned_from(
+  self,
+  household: Household,
+  burned: Int,
+  cold: Int,
+  large_fills: Int,
+) -> Bool {
   degree_days = max(cold, 300)
   tenths = max(
     burned + starting_burn(household, degree_days - cold),
     starting_burn(household, degree_days).ceil_div(2),
   )
 
-  if cold < 1500 and tenths * household.k_factor.units < 1000 * degree_days {
+  if (cold < 1500 or large_fills > 0) and tenths * household.k_factor.units < 1000 * degree_days {
     @gallons == 100 and @degree_days == household.k_factor.units
   } else {
     @gallons.units == tenths and @degree_days == degree_days
@@ -143,13 +175,15 @@ pub fn learn(household: Household, days: [Day]) -> Rate {
   claim if days.find_last_where(day => day.is_filled) is some(last) {
     burned = burned_before_fill(household, days, last)
     span = cold_before(days, last)
-    result.is_learned_from(household, burned, span) or any first, day in days {
+    large_fills = large_fills_through(household, days, last)
+    result.is_learned_from(household, burned, span, large_fills) or any first, day in days {
       day.is_filled
         and span - cold_before(days, first) >= 1500
         and result.is_learned_from(
           household,
           burned - burned_before_fill(household, days, first),
           span - cold_before(days, first),
+          large_fills - large_fills_through(household, days, first),
         )
     }
   }
@@ -183,11 +217,22 @@ pub fn learn(household: Household, days: [Day]) -> Rate {
   degree_days = max(cold, least_evidence)
   gallons = latest.burned - earlier.burned + start.burn(degree_days - cold)
 
-  // Over a short span, a gauge that read low looks just like thrift.
-  if cold < memory and gallons < start.burn(degree_days) { return start }
+  at_starting_rate = start.burn(degree_days)
+  proof compare_with_starting_burn(household, degree_days)
 
-  proof half_the_starting_burn(household, degree_days)
+  // A gauge that read low looks like thrift over a short span, and a tank that stood dry over any.
+  is_doubtful = cold < memory or latest.large_fills > earlier.large_fills
+  if is_doubtful and gallons < at_starting_rate { return start }
+
+  spec last = days.find_last_where(day => day.is_filled) else 0
+  prove every at, day in days {
+    if shows_nearly_empty(day, household) and not is_doubtful {
+      cold_before(days, last) - cold_before(days, at) >= 1500
+    }
+  } by {
+    span_counts_large_fill(household, days, at, last)
+  }
 
   // A home that seems to burn next to nothing has more likely been empty, or out of oil.
-  Rate { gallons: max(gallons, start.burn(degree_days).div(2, :up)), degree_days }
+  Rate { gallons: max(gallons, at_starting_rate.div(2, :up)), degree_days }
 }
