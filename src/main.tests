@@ -233,6 +233,58 @@ test "no span slows the rate if it counts a fill of nine tenths of the tank" wit
   )
 }
 
+test "a top-up just after a fill doesn't empty the tank" with scenarios {
+  office = SteadyOffice {
+    cold: 40,
+    homes: ["H1,Ames,250,2026-12-01,100,5"],
+    deliveries: ["S1,H1,2026-12-01,2026-12-01,150,full", "S2,H1,2026-12-04,2026-12-04,25,partial"],
+  }
+
+  office.expect_review(
+    "2026-12-06",
+    """
+      Round of 2026-12-06, with the next on 2026-12-13
+      Of 1 household, the old version lists 0, the new 0, and both 0.
+
+      Review list, most urgent first: none
+
+      On both delivery lists, and expected to last: none
+      """,
+  )
+}
+
+test "a top-up is at most a fifth of the tank, and under 300 degree days after a known level"
+    with scenarios {
+  // H2's delivery is just too large, and H3's is just too late.
+  office = SteadyOffice {
+    cold: 50,
+    homes: [
+      "H1,Ames,250,2026-12-01,250,10", "H2,Baptiste,250,2026-12-01,250,10",
+      "H3,Cyr,250,2026-12-01,250,10",
+    ],
+    deliveries: [
+      "S1,H1,2026-12-06,2026-12-06,50,partial", "S2,H2,2026-12-06,2026-12-06,50.1,partial",
+      "S3,H3,2026-12-07,2026-12-07,50,partial",
+    ],
+  }
+
+  office.expect_review(
+    "2027-01-15",
+    """
+      Round of 2027-01-15, with the next on 2027-01-22
+      Of 3 households, the old version lists 3, the new 3, and both 3.
+
+      Review list, most urgent first: 3
+      Household    Old gal     K  Dry on      List  New gal      K  Dry on      List  Left waiting  Notes
+      H1 Ames            0  7.50  2027-01-15  yes        25  10.00  2027-01-19  yes                 partial fill
+      H2 Baptiste        0  7.50  2027-01-15  yes         0  10.00  2027-01-15  yes                 partial fill
+      H3 Cyr             6  8.00  2027-01-15  yes         0  10.00  2027-01-15  yes                 partial fill
+
+      On both delivery lists, and expected to last: none
+      """,
+  )
+}
+
 test "a winter is replayed" with scenarios {
   with_example(() => {
     expect run_command("replay") == CommandResult { stdout: expected_replay.utf8_lossy() }
