@@ -76,6 +76,14 @@ pub fn borderline(edit rng: Rng) -> Case {
     if rng.chance(0.3) { one.share = 1800 + rng.between(-1, 1) }
   }
 
+  // About a fifth of the tank, soon after another delivery or the opening, and often at the round.
+  on = (rng.choice(case.deliveries)?.on else 0) + rng.below(9)
+  if DayNumber.of(on) is some(soon) {
+    share = 400 + rng.between(-1, 1)
+    case.deliveries.push(Delivery { on: soon, delay: 0, copy_delay: none, share, fill: :partial })
+    if rng.chance(0.3) { case.today = soon }
+  }
+
   case
 }
 

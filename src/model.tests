@@ -51,7 +51,12 @@ pub fn newer(case: Case) -> Forecast {
     deliveries = case.known().filter(one => one.on == number)
     added = deliveries.sum(one => case.oil(one))
     level += added
-    if added > 0 and level >= capacity { level = min(added, capacity * 9 / 10) }
+    if added > 0 and level >= capacity {
+      known_on = case.last_fill(on => on < number) else 0
+      is_top_up = 5 * added <= capacity and case.cold(known_on, number) < 300
+      level = if is_top_up { capacity * 9 / 10 } else { min(added, capacity * 9 / 10) }
+    }
+
     if deliveries.any(one => one.fill == :full) { level = capacity }
     if number == case.today { level_today = level }
     level = max(level - (case.cold(number, number + 1) * oil).ceil_div(lasts), 0)

@@ -11,6 +11,11 @@ fn is_refuted(level: Gallons, day: Day, capacity: Volume) -> Bool {
   not day.is_filled and day.delivered > 0 and level + day.delivered >= capacity
 }
 
+// The degree days from the last known level, the opening or a fill, to the end of these days.
+pub spec fn cold_since_known(days: [Day]) -> Int {
+  days[(days.find_last_where(day => day.is_filled) else 0)..].sum(day => day.cold)
+}
+
 // What `after_deliveries` returns, in tenths of a gallon.
 pub spec fn morning_level(level: Int, day: Day, capacity: Int) -> Int {
   delivered = day.delivered.units
@@ -58,6 +63,14 @@ pub fn levels(household: Household, days: [Day], rate: Rate) -> List<Gallons> {
   }
 
   claim are_levels(result, household, days, rate)
+
+  // Soon after a known level, a small delivery takes away no oil but the top tenth of the tank.
+  claim every at, day in days {
+    capacity = household.tank_gallons.units
+    if 5 * day.delivered.units <= capacity and cold_since_known(days[..at]) < 300 {
+      result[at + 1].units >= min(result[at].units, capacity * 9 / 10) - rate.tenths_for(day.cold)
+    }
+  }
 
   var found: List<Gallons> = [household.opening_gallons]
   for at, day in days {
