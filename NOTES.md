@@ -12,8 +12,6 @@
   In the example, such a copy hides H1's dry date. We could refuse the pair, or review the household.
 - Should the report name slips that are dated after the round? They're left out silently, so that a
   past round can be reviewed. But so is one whose year was mistyped as 2072.
-- Should a small partial delivery that wouldn't have fit reset the level? It does, to be safe. So 25
-  gallons, three days after a full tank of 250, shows as 25 gallons and about to run dry.
 - Should the C module's rounding be mended? We leave it. It can give a dry date with under one degree
   day's oil left, which only adds a household to the review list.
 - Do the rules about partial deliveries, delivery dates and unrecorded oil (1, 2 and 5) bind the old
@@ -34,12 +32,16 @@
 6. Both versions work from the same weather totals, which are the C module's.
 7. A short span, or one in which the tank was nearly empty at a fill, never makes a home seem to burn
    less than we first thought.
+8. A top-up is never treated as a full tank, and credits no oil that the records don't show.
 
 ## Other rules
 The new version:
 - A day's deliveries come before its burn. If any of them is `full`, the tank is full.
-- If a partial delivery wouldn't have fit, the estimate was too high. The level becomes just the oil
-  delivered that day, and at most nine tenths of the tank.
+- If a day's partial deliveries wouldn't have fit, the estimate was too high. Unless they're a top-up,
+  the level becomes just the oil delivered that day, and at most nine tenths of the tank.
+- They're a top-up if they total at most a fifth of the tank, and under 300 degree days lie between
+  the last known level (the opening, or a fill) and that morning. The level then becomes nine tenths
+  of the tank, rounded down to a tenth of a gallon.
 - A day away counts 10 fewer degree days. Days from the round on don't, since people come home early.
 - The rate is the oil burned between two known levels (the opening reading, or a fill), over the
   degree days between them. It runs to the last fill, from the latest known level that's at least

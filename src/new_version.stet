@@ -7,14 +7,21 @@ import ./round { Forecast, Round }
 import ./tank
 import ./weather { Weather }
 
+// The degree days since the level was last known, by the end of these days.
+fn estimate_age(days: [Day]) -> Size {
+  claim result == tank.cold_since_known(days)
+
+  known_at = days.find_last_where(day => day.is_filled) else 0
+  days[known_at..].sum(day => day.cold)
+}
+
 // The oil that should still be in the tank at the next round. It's a tenth of the tank, and more as
 // the estimate ages: 15% of what's been burned since the level was last known, up to a quarter
 // tank.
 fn reserve(capacity: Volume, days: [Day], rate: Rate) -> Gallons {
   claim result > 0
 
-  known_at = days.find_last_where(day => day.is_filled) else 0
-  burned = rate.burn(days[known_at..].sum(day => day.cold))
+  burned = rate.burn(estimate_age(days))
   capacity.div(10, :up) + min((burned * 15).div(100, :up), capacity.div(4, :up))
 }
 
@@ -56,13 +63,15 @@ pub fn forecast(account: Account, weather: Weather, round: Round) -> Forecast {
       and result.k_factor == learned.k_factor()
   }
 
-  // The dry date is the first day of the round that ends with an empty tank.
+  // The level is that of the round's morning, and the dry date is the first day of the round that
+  // ends with an empty tank.
   claim {
     history = diary.write(account, weather, round)
     left = tank.levels(account.household, history, learning.learn(account.household, history))
     start = time.days_between(account.household.opened, round.date)
     end = time.days_between(account.household.opened, result.dry_on else round.next)
     start <= end <= history.size
+      and result.gallons.units == tank.level_on(left, account.household, history, start)
       and (every at in start..end { left[at + 1] > 0 })
       and (result.dry_on is none or (end < history.size and left[end + 1] == 0))
   }
@@ -83,8 +92,7 @@ pub fn forecast(account: Account, weather: Weather, round: Round) -> Forecast {
   proof tank.level_is_on_record(household, days, rate, levels, today)
   prove every partial in account.slips.values() {
     if is_since_last_fill(partial, account, round) {
-      tank.morning_level(levels[today].units, days[today], household.tank_gallons.units)
-        < household.tank_gallons.units
+      tank.level_on(levels, household, days, today) < household.tank_gallons.units
     }
   } by {
     start = time.days_between(household.opened, partial.delivered)
@@ -99,7 +107,12 @@ pub fn forecast(account: Account, weather: Weather, round: Round) -> Forecast {
   }
 
   Forecast {
-    gallons: tank.after_deliveries(levels[today], days[today], household.tank_gallons),
+    gallons: tank.after_deliveries(
+      levels[today],
+      days[today],
+      household.tank_gallons,
+      estimate_age(days[..today]),
+    ),
     k_factor: rate.k_factor(),
     dry_on,
     is_listed: dry_on is not none

@@ -5,6 +5,9 @@ import ./account { Gallons, Household, Volume }
 import ./diary { Day }
 import ./learning { Rate }
 
+// In degree days: about a week of midwinter.
+const fresh_for = 300
+
 // Whether a delivery that didn't fill the tank would have done so by our estimate, which shows that
 // the estimate was too high.
 fn is_refuted(level: Gallons, day: Day, capacity: Volume) -> Bool {
@@ -17,11 +20,22 @@ pub spec fn cold_since_known(days: [Day]) -> Int {
 }
 
 // What `after_deliveries` returns, in tenths of a gallon.
-pub spec fn morning_level(level: Int, day: Day, capacity: Int) -> Int {
+pub spec fn morning_level(level: Int, day: Day, capacity: Int, age: Int) -> Int {
   delivered = day.delivered.units
   if day.is_filled { return capacity }
   if delivered == 0 or level + delivered < capacity { return level + delivered }
+  if 5 * delivered <= capacity and age < 300 { return capacity * 9 / 10 }
   min(delivered, capacity * 9 / 10)
+}
+
+// The tenths of a gallon in the tank on one of these days, once its deliveries are in.
+pub spec fn level_on(left: [Gallons], household: Household, days: [Day], at: Int) -> Int {
+  morning_level(
+    left[at].units,
+    days[at],
+    household.tank_gallons.units,
+    cold_since_known(days[..at]),
+  )
 }
 
 // Whether `left` has the level before each day's deliveries, and then at the end of the last day.
@@ -30,27 +44,27 @@ pub spec fn are_levels(left: [Gallons], household: Household, days: [Day], rate:
     and left[0] == household.opening_gallons
     and (every level in left { 0 <= level <= household.tank_gallons })
     and every at, day in days {
-      left[at + 1].units == max(
-        morning_level(left[at].units, day, household.tank_gallons.units)
-          - rate.tenths_for(day.cold),
-        0,
-      )
+      left[at + 1].units == max(level_on(left, household, days, at) - rate.tenths_for(day.cold), 0)
     }
 }
 
-pub fn after_deliveries(level: Gallons, day: Day, capacity: Volume) -> Gallons {
-  claim result.units == morning_level(level.units, day, capacity.units)
+// `age` is the degree days since the level was last known.
+pub fn after_deliveries(level: Gallons, day: Day, capacity: Volume, age: Int) -> Gallons {
+  claim result.units == morning_level(level.units, day, capacity.units, age)
   claim if day.is_filled { result == capacity }
   claim if not day.is_filled and level + day.delivered < capacity {
     result == level + day.delivered
   }
 
   if day.is_filled { return capacity }
+  if not is_refuted(level, day, capacity) { return level + day.delivered }
 
-  // Stopping at the brim here would treat a partial delivery as a full tank. Only the oil that was
-  // just delivered is sure to be there.
-  if is_refuted(level, day, capacity) { return min(day.delivered, (capacity * 9).div(10, :down)) }
-  level + day.delivered
+  // Stopping at the brim here would treat a partial delivery as a full tank.
+  nearly_full = (capacity * 9).div(10, :down)
+
+  // A fresh estimate can't be far out. Otherwise, only the oil just delivered is sure to be there.
+  is_top_up = day.delivered * 5 <= capacity and age < fresh_for
+  if is_top_up { nearly_full } else { min(day.delivered, nearly_full) }
 }
 
 // Returns the level before each day's deliveries, and then at the end of the last day.
@@ -58,8 +72,8 @@ pub fn levels(household: Household, days: [Day], rate: Rate) -> List<Gallons> {
   claim result.size == days.size + 1 and result[0] == household.opening_gallons
   claim every level in result { 0 <= level <= household.tank_gallons }
   claim every at, day in days {
-    result[at + 1]
-      == max(after_deliveries(result[at], day, household.tank_gallons) - rate.burn(day.cold), 0)
+    result[at + 1].units
+      == max(level_on(result, household, days, at) - rate.burn(day.cold).units, 0)
   }
 
   claim are_levels(result, household, days, rate)
@@ -72,10 +86,13 @@ pub fn levels(household: Household, days: [Day], rate: Rate) -> List<Gallons> {
     }
   }
 
-  var found: List<Gallons> = [household.opening_gallons]
+  var found: List<Gallons> = [household.opening_gallons], age = 0
   for at, day in days {
-    morning = after_deliveries(found[at], day, household.tank_gallons)
+    invariant age == cold_since_known(days[..at])
+
+    morning = after_deliveries(found[at], day, household.tank_gallons, age)
     found.push(max(morning - rate.burn(day.cold), 0))
+    age = if day.is_filled { day.cold } else { age + day.cold }
   }
 
   found
@@ -90,9 +107,9 @@ pub spec fn oil_on_record(household: Household, days: [Day], rate: Rate) -> Int 
   max(known.units - burned, 0) + delivered
 }
 
-pub proof fn partial_is_never_full(level: Gallons, day: Day, capacity: Volume) {
+pub proof fn partial_is_never_full(level: Gallons, day: Day, capacity: Volume, age: Int) {
   require not day.is_filled
 
-  claim if day.delivered > 0 { after_deliveries(level, day, capacity) < capacity }
-  claim after_deliveries(level, day, capacity) <= level + day.delivered
+  claim if day.delivered > 0 { after_deliveries(level, day, capacity, age) < capacity }
+  claim after_deliveries(level, day, capacity, age) <= level + day.delivered
 }

@@ -14,8 +14,28 @@ test "a dry tank burns nothing, so it owes nothing to the next delivery" {
 }
 
 test "when a partial delivery wouldn't have fit, only its own oil is trusted" {
-  expect after_deliveries(149.9, partial(50), 200) == 199.9
-  expect after_deliveries(150, partial(50), 200) == 50
-  expect after_deliveries(0, partial(260), 200) == 180
-  expect after_deliveries(200, partial(0), 200) == 200
+  age = each(0, 300)
+  expect after_deliveries(149.9, partial(50), 200, age) == 199.9
+  expect after_deliveries(150, partial(50), 200, age) == 50
+  expect after_deliveries(0, partial(260), 200, age) == 180
+  expect after_deliveries(200, partial(0), 200, age) == 200
+}
+
+test "a top-up that wouldn't have fit leaves nine tenths of the tank" {
+  expect after_deliveries(160, partial(40), 200, 299) == 180
+  expect after_deliveries(200.1, partial(0.1), 200.1, 0) == 180
+
+  // These are too large, too late, and small enough to fit.
+  expect after_deliveries(160, partial(40.1), 200, 299) == 40.1
+  expect after_deliveries(160, partial(40), 200, 300) == 40
+  expect after_deliveries(159.9, partial(40), 200, 299) == 199.9
+}
+
+test "a top-up doesn't make the level known, as a fill does" {
+  top_up = Day { ..partial(40), cold: 150 }
+  fill = Day { ..top_up, is_filled: true }
+  expect levels(household(200), [top_up, top_up, fill, top_up, top_up], Rate {
+    gallons: 1,
+    degree_days: 15,
+  }) == [200, 170, 170, 190, 170, 30]
 }

@@ -10,10 +10,9 @@ pub proof fn level_is_on_record(
 ) {
   require are_levels(left, household, days, rate), 0 <= today < days.size
 
-  claim morning_level(left[today].units, days[today], household.tank_gallons.units)
-    <= oil_on_record(household, days[..today + 1], rate)
+  claim level_on(left, household, days, today) <= oil_on_record(household, days[..today + 1], rate)
   claim if days.all(day => not day.is_filled) {
-    morning_level(left[today].units, days[today], household.tank_gallons.units)
+    level_on(left, household, days, today)
       <= household.opening_gallons.units + days.sum(day => day.delivered.units)
   }
 
@@ -32,9 +31,9 @@ proof fn only_deliveries_add_oil(
   require are_levels(left, household, days, rate), 0 <= start <= end < days.size
   require every at in start + 1..=end { not days[at].is_filled }
 
-  claim morning_level(left[end].units, days[end], household.tank_gallons.units)
+  claim level_on(left, household, days, end)
     <= max(
-      morning_level(left[start].units, days[start], household.tank_gallons.units)
+      level_on(left, household, days, start)
         - days[start..end].sum(day => rate.tenths_for(day.cold)),
       0,
     ) + days[start + 1..end + 1].sum(day => day.delivered.units)
@@ -55,8 +54,7 @@ pub proof fn stays_below_full(
   require are_levels(left, household, days, rate), 0 <= start <= end < days.size
   require days[start].delivered > 0, every at in start..=end { not days[at].is_filled }
 
-  claim morning_level(left[end].units, days[end], household.tank_gallons.units)
-    < household.tank_gallons.units
+  claim level_on(left, household, days, end) < household.tank_gallons.units
 
   if end > start {
     stays_below_full(household, days, rate, left, start, end - 1)
@@ -76,8 +74,7 @@ pub proof fn lasting_oil_covers_the_cold(
   require every at in start + 1..end { days[at].delivered == 0 and not days[at].is_filled }
   require every at in start..end { left[at + 1] > 0 }
 
-  claim morning_level(left[start].units, days[start], household.tank_gallons.units)
-      - left[end].units
+  claim level_on(left, household, days, start) - left[end].units
     == days[start..end].sum(day => rate.tenths_for(day.cold))
 
   if end > start + 1 {
