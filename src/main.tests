@@ -102,6 +102,15 @@ test "a copy with a zero-width space in its number doesn't hide a dry date" with
   })
 }
 
+test "a retyped slip is refused, and doesn't hide a dry date" with scenarios {
+  with_example(() => {
+    retyped = "S-0101,H1,2026-12-28,2027-01-06,100,partial\n"
+    write_file("example/slips.csv", concat([slips, retyped]))
+    expect run_command("review example --on 2027-01-11")
+      == refused(1, "slips.csv: line 6: slip S-0101 seems to be slip S101, retyped")
+  })
+}
+
 // The rows of an office's files. Every day from 2026-12-01 has `cold` degree days.
 data SteadyOffice { cold: Int, homes: List<Text>, deliveries: List<Text>, away: List<Text> = [] }
 
@@ -279,6 +288,32 @@ test "a top-up is at most a fifth of the tank, and under 300 degree days after a
       H1 Ames            0  7.50  2027-01-15  yes        25  10.00  2027-01-19  yes                 partial fill
       H2 Baptiste        0  7.50  2027-01-15  yes         0  10.00  2027-01-15  yes                 partial fill
       H3 Cyr             6  8.00  2027-01-15  yes         0  10.00  2027-01-15  yes                 partial fill
+
+      On both delivery lists, and expected to last: none
+      """,
+  )
+}
+
+test "equal deliveries both count if their digits or their dates differ" with scenarios {
+  office = SteadyOffice {
+    cold: 40,
+    homes: ["H1,Ames,250,2026-12-01,20,5", "H2,Baptiste,250,2026-12-01,20,5"],
+    deliveries: [
+      "S101,H1,2026-12-02,2026-12-02,100,partial", "S102,H1,2026-12-02,2026-12-02,100,partial",
+      "A7,H2,2026-12-02,2026-12-02,100,partial", "B7,H2,2026-12-03,2026-12-03,100,partial",
+    ],
+  }
+
+  office.expect_review(
+    "2026-12-23",
+    """
+      Round of 2026-12-23, with the next on 2026-12-30
+      Of 2 households, the old version lists 2, the new 2, and both 2.
+
+      Review list, most urgent first: 2
+      Household    Old gal     K  Dry on      List  New gal     K  Dry on      List  Left waiting  Notes
+      H2 Baptiste        0  2.81  2026-12-23  yes        44  5.00  2026-12-28  yes                 partial fill
+      H1 Ames           26  3.75  2026-12-25  yes        44  5.00  2026-12-28  yes                 partial fill
 
       On both delivery lists, and expected to last: none
       """,
