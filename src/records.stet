@@ -49,6 +49,11 @@ pub fn parse(sheets: Sheets) -> Records {
     }
   }
 
+  // No household has two slips with the same date, gallons and digits.
+  claim if succeeds {
+    every account in result.accounts { has_no_retyped_slip(account) }
+  }
+
   var accounts = parse_households(sheets.households)
   weather = parse_weather(sheets.weather)
   add_slips(edit accounts, sheets.slips)
@@ -178,6 +183,29 @@ fn parse_weather(text: Str) -> Weather {
 // A copy that was typed as s101, or pasted with a zero-width space after it, is still slip S101.
 fn slip_number(typed: Str) -> Id? { Id.of(unicode.upper(unicode.name_key(as_seen(typed)))) }
 
+// The digits 0 to 9 of a slip's number, less any leading zeros, or none if it has no digit at all.
+fn digits_of(number: Str) -> Text? {
+  if not number.bytes.any(byte => byte.is_digit()) { return none }
+  var digits = ""
+  for byte in number.bytes {
+    if byte is '1'..='9' or (byte == '0' and not digits.is_empty()) { digits.push(byte) }
+  }
+
+  digits
+}
+
+spec fn has_no_retyped_slip(account: Account) -> Bool {
+  every number, slip in account.slips {
+    every other_number, other in account.slips {
+      if slip.delivered == other.delivered
+          and slip.gallons == other.gallons
+          and number != other_number {
+        digits_of(number) is none or digits_of(number) != digits_of(other_number)
+      }
+    }
+  }
+}
+
 spec fn is_filed(row: Slip, accounts: Map<Text, Account>) -> Bool {
   accounts.get(row.household) is some(account) and holds(account, row)
 }
@@ -221,6 +249,10 @@ fn add_slips(edit accounts: Map<Text, Account>, text: Str) {
         id == other_id or every number, _ in account.slips { not other.slips.has(number) }
       }
     }
+  }
+
+  claim if succeeds {
+    every _, account in accounts { has_no_retyped_slip(account) }
   }
 
   var owners = Map<Text, Text>()

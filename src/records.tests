@@ -48,6 +48,53 @@ test "a copy counts once, whatever its alphabet or the spaces around it" {
   expect refusal(:slips, "\u{a0},{delivery}") == "line 3: the number is blank"
 }
 
+// The numbers in a group have the same digits, and no others do.
+const same_digits: List<List<Text>> = [
+  ["S101", "S-101", "0101", "101", "S 0-0-1.0/1 B", "É101٢"],
+  ["S102"],
+  ["S110"],
+  ["S11"],
+  ["S1010", "10-10"],
+  ["S0", "000"],
+  ["S123456789012345678901234567890", "T0123456789012345678901234567890"],
+  ["S123456789012345678901234567891"],
+  ["A"],
+  ["B"],
+  ["S١٠١"],
+  ["T١٠١"],
+]
+
+test "two slips for one delivery are refused just when their numbers have the same digits" {
+  numbers = same_digits.flat_map(group => group)
+  for first in numbers {
+    for second in numbers.filter(number => number != first) {
+      rows = [
+        "{first},H2,2027-01-01,2027-01-02,100,partial",
+        "S7,H2,2027-01-01,2027-01-02,100,partial",
+        "{second},H2,2027-01-01,2027-01-02,100,partial",
+      ].join("\n")
+
+      if same_digits.any(group => group.has(first) and group.has(second)) {
+        expect refusal(:slips, rows) == "line 5: slip {second} seems to be slip {first}, retyped"
+      } else {
+        expect parse(sheets_with(:slips, rows)).accounts[1].slips.size == 3
+      }
+    }
+  }
+}
+
+test "slips with the same digits are refused just when household, date and gallons agree" {
+  (household, delivered) = (each("H1", "H2"), each("2027-01-01", "2027-01-02"))
+  (received, fill) = (each("2027-01-02", "2072-01-09"), each("partial", "full"))
+  gallons = each("100", "100.0", "100.1")
+  row = "T01,{household},{delivered},{received},{gallons},{fill}"
+  if household == "H1" and delivered == "2027-01-01" and gallons != "100.1" {
+    expect refusal(:slips, row) == "line 3: slip T01 seems to be slip S1, retyped"
+  } else {
+    expect parse(sheets_with(:slips, row)).row_count(:slips) == 2
+  }
+}
+
 // Every character that shows as nothing, or as a gap.
 fn unseen() -> List<Char> {
   List
