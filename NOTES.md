@@ -7,9 +7,6 @@
   - A fill's slip is still out when the next fill's is in. It shows 146 gallons where it has 42.
   - A home with a K of 4 was guessed at 6, and only gets partial deliveries, so it never learns. It
     shows 158 gallons where it has 50. The rate could be raised to the least that fits its slips.
-- Is it one delivery if two slips agree in household, date and gallons, but are numbered S101 and
-  S-101, or 0101 and 101? We count both, as we do for two that together are more than the tank holds.
-  In the example, such a copy hides H1's dry date. We could refuse the pair, or review the household.
 - Should the report name slips that are dated after the round? They're left out silently, so that a
   past round can be reviewed. But so is one whose year was mistyped as 2072.
 - Should the C module's rounding be mended? We leave it. It can give a dry date with under one degree
@@ -33,6 +30,8 @@
 7. A short span, or one in which the tank was nearly empty at a fill, never makes a home seem to burn
    less than we first thought.
 8. A top-up is never treated as a full tank, and credits no oil that the records don't show.
+9. Two slips that agree in household, delivery date, gallons and their numbers' digits never both
+   count.
 
 ## Other rules
 The new version:
@@ -75,6 +74,12 @@ The records:
 - Slip numbers are shared by the whole office. Their case is ignored, in any alphabet, and so is all
   that can't be seen: invisible characters, spaces around them, and the width of a gap inside them.
   A copy may differ only in `received`, and the earliest counts.
+- The run is refused if two slips with different numbers agree in household, delivery date and
+  gallons, and their numbers have the same digits. That means 0 to 9, in order, ignoring leading zeros
+  and every other character. So S0 matches 000, but a number with no digit matches none. `fill` and
+  `received` don't matter. The message gives the later line, and both numbers in capitals.
+- Other slips of one day all count, such as S101 and S102 for 100 gallons each, even if together
+  they're more than the tank holds.
 - Two households whose ids differ only in what can't be seen are refused. A slip or an absence has
   to spell its household's id exactly.
 - One bad row refuses the run. That includes a slip that reuses a number, is dated before its

@@ -2,7 +2,7 @@
 import csv
 import time { Date }
 import unicode
-import ./account { Absence, Account, Household, Id, Slip, SlipProblem }
+import ./account { Absence, Account, Gallons, Household, Id, Slip, SlipProblem }
 import ./legacy { Fahrenheit, Temperatures }
 import ./round { Round }
 import ./weather { Weather }
@@ -206,6 +206,32 @@ spec fn has_no_retyped_slip(account: Account) -> Bool {
   }
 }
 
+// Returns the numbers of two slips that seem to be one, in the order that they were filed.
+fn find_retyped_slip(account: Account) -> (Text, Text)? {
+  claim (result is none) == has_no_retyped_slip(account)
+
+  var numbers = Map<(Date, Gallons, Text), Str>()
+  for number, slip in account.slips {
+    invariant every seen, filed in account.slips {
+      if not _rest.has(seen) and digits_of(seen) is some(digits) {
+        numbers.get((filed.delivered, filed.gallons, digits)) == seen
+      }
+    }
+
+    invariant every key, seen in numbers {
+      account.slips.get(seen) is some(filed)
+        and digits_of(seen) is some(digits)
+        and key == (filed.delivered, filed.gallons, digits)
+    }
+
+    digits = digits_of(number) else continue
+    first = numbers.get_or_insert((slip.delivered, slip.gallons, digits), number)
+    if first != number { return (first, number) }
+  }
+
+  none
+}
+
 spec fn is_filed(row: Slip, accounts: Map<Text, Account>) -> Bool {
   accounts.get(row.household) is some(account) and holds(account, row)
 }
@@ -279,6 +305,13 @@ fn add_slips(edit accounts: Map<Text, Account>, text: Str) {
     } catch problem {
       fail Sheet.slips.invalid(line, "slip {slip.number} {problem.message}")
     }
+  }
+
+  for _, account in accounts {
+    (first, second) = find_retyped_slip(account) else continue
+    (line, _) = slips.first_where(((_, row)) => slip_number(row.number) == second)
+      else panic("every slip that's filed has a row")
+    fail Sheet.slips.invalid(line, "slip {second} seems to be slip {first}, retyped")
   }
 }
 
