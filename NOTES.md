@@ -1,25 +1,5 @@
 # Notes
 
-## Open questions
-- Should the new version be slower to believe that a home burns little? We follow the rules below.
-  But in each of these cases, a 250-gallon tank with under a week's oil is on neither delivery list
-  and isn't reviewed. Each has 40 degree days a day, and a true K-factor of 5 unless it says.
-  - A fill's slip is still out when the next fill's is in. It shows 146 gallons where it has 42.
-  - A home with a K of 4 was guessed at 6, and only gets partial deliveries, so it never learns. It
-    shows 158 gallons where it has 50. The rate could be raised to the least that fits its slips.
-- Should the report name slips that are dated after the round? They're left out silently, so that a
-  past round can be reviewed. But so is one whose year was mistyped as 2072.
-- Should the C module's rounding be mended? We leave it. It can give a dry date with under one degree
-  day's oil left, which only adds a household to the review list.
-- Do the rules about partial deliveries, delivery dates and unrecorded oil (1, 2 and 5) bind the old
-  C module too? We assume not, since those faults are why it's being replaced. It takes every
-  delivery for a fill, made on the day that its slip arrived. It's still given each slip only once.
-- What is "left waiting"? We take it to mean that a version keeps a household off a round's delivery
-  list, though without a delivery its tank would be dry before the next round. `replay` goes by
-  the invented tanks. `review` can't see real ones, so it goes by what either version expects.
-- Should each version's lists drive the invented deliveries? We assume not, so that both are asked
-  about the same records. A household can therefore be listed, or missed, several rounds running.
-
 ## Rules that must always hold
 1. A partial delivery is never treated as a full tank.
 2. A delivery slip counts exactly once, on its delivery date, however late or often it's handed in.
@@ -33,6 +13,8 @@
 9. Two slips that agree in household, delivery date, gallons and their numbers' digits never both
    count.
 
+Rules 1, 2 and 5 bind only the new version, and 7 and 8 are about its estimates.
+
 ## Other rules
 The new version:
 - A day's deliveries come before its burn. If any of them is `full`, the tank is full.
@@ -41,7 +23,8 @@ The new version:
 - They're a top-up if they total at most a fifth of the tank, and under 300 degree days lie between
   the last known level (the opening, or a fill) and that morning. The level then becomes nine tenths
   of the tank, rounded down to a tenth of a gallon.
-- A day away counts 10 fewer degree days. Days from the round on don't, since people come home early.
+- A day away counts 10 fewer degree days, in every rule here. Days from the round on don't, since
+  people come home early.
 - The rate is the oil burned between two known levels (the opening reading, or a fill), over the
   degree days between them. It runs to the last fill, from the latest known level that's at least
   1,500 degree days earlier, or else from the opening.
@@ -57,6 +40,9 @@ The new version:
   the tank, plus the lesser of a quarter tank and 15% of the burn since the last known level.
 
 The old version:
+- It takes every delivery for a fill, made on the day that its slip arrived. It's given each slip once.
+- The C module stays as it is, rounding included. So it can give a dry date with under one degree
+  day's oil left, which only adds a household to the review list.
 - Slips that arrive on one day are posted in order of delivery, and then of number. It learns only
   from the first of them.
 - Each posting moves the K-factor halfway to what the slip shows, which it takes to be no less than
@@ -66,9 +52,13 @@ Both versions:
 - A round knows the slips received on or before its date. The trucks have no limit on stops.
 - The review list also has every household that's on just one version's delivery list. It's in order
   of the earlier dry date, and then the lower level.
+- A household is "left waiting" if a version keeps it off a round's delivery list, though without a
+  delivery its tank would be dry before the next round. `replay` goes by the invented tanks. `review`
+  can't see real ones, so it goes by what either version expects.
 - A household that opens after the round is named at the end, and not forecast.
 - A household's notes go back to its last fill but one. A slip is noted as late if it took over a day.
-- In a replay, the week's real weather serves as its forecast.
+- In a replay, the week's real weather serves as its forecast. The lists don't drive the invented
+  deliveries, so a household can be listed, or missed, several rounds running.
 
 The records:
 - Slip numbers are shared by the whole office. Their case is ignored, in any alphabet, and so is all

@@ -40,7 +40,7 @@ The default winter's replay ends like this.
     The old version missed 23, with 82 on its lists in all.
     The new version missed 0, with 204 on its lists in all.
 
-With 10,000 households the new one misses about 1 need in 40, and hardly any of those are on the
+With 10,000 households the new one misses about 1 need in 45, and hardly any of those are on the
 review list. That's mostly because no record shows that a home has begun to burn more, until its
 next fill.
 
@@ -57,10 +57,37 @@ A folder has four CSV files, as in example/.
 The exit code is 1 for invalid records, 2 for a bad option or a file that can't be read, and 3 if
 the output can't be written.
 
+## Limits
+The records can't settle these three, and the report gives no warning of them. Each can leave a home
+that's nearly dry off both lists.
+
+- **A fill whose slip is still out.** Once the next fill's slip is in, the missing oil can make the
+  home seem to burn less than it does. Ask the suppliers for outstanding slips before each round, and
+  have the gauge read if one can't be had. The estimate mends itself when the slip is entered.
+- **A wrong K-factor in a home that only gets partial deliveries.** Nothing is learned without a fill,
+  so the first guess stands. Have that home's gauge read every few weeks, and correct its `k_factor`
+  if the estimate is off, or arrange a fill.
+- **A slip misdated after the round,** such as 2072 for 2027. It's left out, as if it were still out,
+  since a past round has to be reviewed without later slips. Before each round, sort slips.csv by
+  `received`, and correct any date that's in the future.
+
+These four are cautious rules that can still be wrong. NOTES.md has their exact terms.
+
+1. **A short span can't slow the rate,** since the opening gauge may have read low. A home that really
+   is thrifty is listed too soon, and a wrong gauge can still slow the rate over a longer span.
+2. **Nor can a span in which a fill found the tank nearly empty,** since it may have stood dry. It may
+   not have, and a dry spell is missed if a partial delivery on an earlier day than the fill ended it.
+3. **A top-up that wouldn't have fit leaves the tank nine tenths full.** That's too much if the last
+   known level was wrong, or the tank leaks. A larger or later delivery can show far too little.
+4. **Two slips with the same household, date, gallons and digits are refused.** If they're one
+   delivery, give them one number, and if they're really two, change a digit in one. A copy still
+   counts twice if a digit of its number was mistyped, or if it's renumbered and its date or gallons
+   differ too.
+
 ## What's proved
 The numbers are those of the rules in NOTES.md. The proofs are about runs that finish, and don't
 rule out a panic. They're also about estimates, and not real tanks: if the learned rate is too slow,
-a household can run dry without being on any list. NOTES.md's first question has two such cases.
+a household can run dry without being on any list. The limits above are such cases.
 
 **Partial deliveries (1), in the new version.** After a partial delivery, the forecast level is
 below full until a slip says `full`. A rate is only learned up to the last fill, from the opening or
@@ -68,11 +95,21 @@ from a fill at least 1,500 degree days before. All the oil delivered in that spa
 and none from after it. A home that's never filled keeps its starting rate, and no rate is below
 half of that. That the span begins at the *latest* such fill is only tested.
 
-**Slips (2).** Every row that's read from slips.csv is filed with its own household, under its own
-number. No number is filed twice, or with two households, and a copy keeps the earliest arrival. In
+**Short spans and nearly empty tanks (7).** The learned rate is only slower than the starting one if
+the last fill came at least 1,500 degree days after the opening, and as long after every day with a
+fill and nine tenths of a tank delivered. Where a span may not slow the rate but would, the starting
+rate is used exactly.
+
+**Top-ups (8).** A top-up that wouldn't have fit leaves exactly nine tenths of the tank, rounded down.
+Like any partial delivery, it leaves the tank below full, and adds no more than its own oil.
+
+**Slips (2 and 9).** Every row that's read from slips.csv is filed with its own household, under its
+own number. No number is filed twice, or with two households, and a copy keeps the earliest arrival.
+In records that are accepted, no household has two slips with the same date, gallons and digits. In
 the new version, each slip that has arrived counts once, on its delivery date, and the forecast is
 the same however late it came. The old version is given each one once, in order of arrival. Turning
-the file into rows, and telling whether two spellings are one number, are only tested.
+the file into rows, telling whether two spellings are one number, and picking out a number's digits
+are only tested.
 
 **Running dry (3 and 4).**
 - The new version's dry date is the first day of the round that its estimate ends at 0. It only

@@ -62,7 +62,7 @@ pub fn after_deliveries(level: Gallons, day: Day, capacity: Volume, age: Int) ->
   // Stopping at the brim here would treat a partial delivery as a full tank.
   nearly_full = (capacity * 9).div(10, :down)
 
-  // A fresh estimate can't be far out. Otherwise, only the oil just delivered is sure to be there.
+  // A fresh estimate is seldom far out. Otherwise, only the oil just delivered is sure to be there.
   is_top_up = day.delivered * 5 <= capacity and age < fresh_for
   if is_top_up { nearly_full } else { min(day.delivered, nearly_full) }
 }
