@@ -12,34 +12,48 @@
 8. A top-up is never treated as a full tank, and credits no oil that the records don't show.
 9. Two slips that agree in household, delivery date, gallons and their numbers' digits never both
    count.
+10. Any household that either version would expect to run dry, with its readings or without them, is
+    on the review list.
+11. Readings never make a home seem to burn less than it would without them.
+12. Oil delivered before a reading's day is never added on top of it, however late its slip comes.
 
-Rules 1, 2 and 5 bind only the new version, and 7 and 8 are about its estimates.
+Rules 1, 2 and 5 bind only the new version, and 7, 8, 11 and 12 are about its estimates.
 
 ## Other rules
 The new version:
-- A day's deliveries come before its burn. If any of them is `full`, the tank is full.
+- A day's reading comes first, then its deliveries, and then its burn. A reading replaces the
+  estimate, up or down. If any delivery is `full`, the tank is full.
+- A known level is the opening, a fill or a reading. A reading may show a full tank, but is never a
+  fill. On a day with both, the fill is the later known level.
 - If a day's partial deliveries wouldn't have fit, the estimate was too high. Unless they're a top-up,
   the level becomes just the oil delivered that day, and at most nine tenths of the tank.
 - They're a top-up if they total at most a fifth of the tank, and under 300 degree days lie between
-  the last known level (the opening, or a fill) and that morning. The level then becomes nine tenths
-  of the tank, rounded down to a tenth of a gallon.
+  the last known level, which may be that day's reading, and that morning. The level then becomes
+  nine tenths of the tank, rounded down to a tenth of a gallon.
 - A day away counts 10 fewer degree days, in every rule here. Days from the round on don't, since
   people come home early.
-- The rate is the oil burned between two known levels (the opening reading, or a fill), over the
-  degree days between them. It runs to the last fill, from the latest known level that's at least
-  1,500 degree days earlier, or else from the opening.
+- The first rate is the oil burned in a span, over its degree days. The span runs to the last fill,
+  from the latest fill that's at least 1,500 degree days earlier, or else from the opening.
 - If that's under 300 degree days, the starting K-factor makes up the rest, with its oil rounded up
-  to a tenth of a gallon. The rate is never below half the starting one. A home that's never filled
-  keeps its starting rate.
+  to a tenth of a gallon. The rate is never below half the starting one. In a home that's never
+  filled, the first rate is the starting one.
 - A span of under 1,500 degree days may speed the rate up, but may not slow it. If it would give a
   slower rate than the starting one, exactly the starting one is used.
 - So it is with a span of any length, if it counts the oil of a day that has a `full` slip, and whose
   deliveries total at least nine tenths of the tank. The fill that begins a span isn't counted in it.
+- So it is too if the span has a reading of 0 after its first day, and on or before its last.
+- A second span runs to the last known level, from the latest one at least 600 degree days before it.
+  If there's such a pair, and either is a reading, its oil over its degree days is a second rate. The
+  faster of the two rates is used, so a pair that shows no oil burned, or oil gained, changes nothing.
 - Each day's burn is rounded up to a tenth of a gallon. A tank is dry on a day that it ends at 0.
 - A household is listed if its level at the next round would be under its reserve. That's a tenth of
   the tank, plus the lesser of a quarter tank and 15% of the burn since the last known level.
+- A household is to be rung if it isn't listed, its last known level is from before the round's day,
+  and its level at the next round would be at most half of that same burn, which runs to the next
+  round. The lowest level at the next round comes first, and ties keep the order of households.csv.
 
 The old version:
+- It's given no readings.
 - It takes every delivery for a fill, made on the day that its slip arrived. It's given each slip once.
 - The C module stays as it is, rounding included. So it can give a dry date with under one degree
   day's oil left, which only adds a household to the review list.
@@ -49,16 +63,24 @@ The old version:
   half of the K-factor so far, and no more than double.
 
 Both versions:
-- A round knows the slips received on or before its date. The trucks have no limit on stops.
+- A round knows the slips received, and the readings dated, on or before its date. The trucks have no
+  limit on stops.
 - The review list also has every household that's on just one version's delivery list. It's in order
   of the earlier dry date, and then the lower level.
+- It has a household that the new version gives no dry date, but would with all its readings left
+  out. That's noted `unexplained oil`. Its other cells and its place go by the forecast with readings.
 - A household is "left waiting" if a version keeps it off a round's delivery list, though without a
   delivery its tank would be dry before the next round. `replay` goes by the invented tanks. `review`
   can't see real ones, so it goes by what either version expects.
 - A household that opens after the round is named at the end, and not forecast.
 - A household's notes go back to its last fill but one. A slip is noted as late if it took over a day.
+  A known reading is noted if it's from that fill's day or later. `reading` and then `unexplained oil`
+  come last.
 - In a replay, the week's real weather serves as its forecast. The lists don't drive the invented
   deliveries, so a household can be listed, or missed, several rounds running.
+- With `replay --ring`, each household to ring gives a reading before the round's lists are made, and
+  it's kept for later rounds. It's the true level that morning, before any delivery, to the nearest
+  eighth of the tank (halves up), and then down to a tenth of a gallon. Each is one call.
 
 The records:
 - Slip numbers are shared by the whole office. Their case is ignored, in any alphabet, and so is all
@@ -70,8 +92,11 @@ The records:
   `received` don't matter. The message gives the later line, and both numbers in capitals.
 - Other slips of one day all count, such as S101 and S102 for 100 gallons each, even if together
   they're more than the tank holds.
-- Two households whose ids differ only in what can't be seen are refused. A slip or an absence has
-  to spell its household's id exactly.
+- Two households whose ids differ only in what can't be seen are refused. A slip, an absence or a
+  reading has to spell its household's id exactly.
+- readings.csv may be absent, but if it's there it needs its header. A reading has to be from 0 to the
+  tank's gallons, and dated after the opening, even if the round doesn't know it yet. Of a household's
+  readings on one day, the lowest counts.
 - One bad row refuses the run. That includes a slip that reuses a number, is dated before its
   household opens or is for more than the tank holds, and a gap in the weather.
 - Other columns are ignored, and a quoted cell may have several lines. But if two of a row's lines
