@@ -1,4 +1,4 @@
-// What the office knows about one household: its tank, its delivery slips and its absences.
+// What the office knows about one household: its tank, delivery slips, absences and gauge readings.
 import csv
 import time { Date }
 
@@ -40,23 +40,34 @@ pub data Slip {
 pub data Absence { household: Id, first_day: Date, last_day: Date }
   where first_day <= last_day, "last_day is before first_day"
 
+// What the gauge showed on the morning of `date`, before any delivery. A run-out is a reading of 0.
+pub data Reading { household: Id, date: Date, gallons: Gallons }
+
 pub Household is csv.Csv
 pub Slip is csv.Csv
 pub Absence is csv.Csv
+pub Reading is csv.Csv
 
 pub type Account {
   pub readonly household: Household,
   pub readonly slips: Map<Text, Slip> = Map(),
   pub absences: List<Absence> = [],
+  pub readonly readings: Map<Int, Gallons> = Map(),  // by the days since the opening
 }
   // A slip is filed under its own number, so none is held twice.
   claim every number, slip in @slips { slip.number == number }
   claim every _, slip in @slips { @household.opened <= slip.delivered }
+  claim every day, gallons in @readings { day > 0 and 0 <= gallons <= @household.tank_gallons }
 
 pub table SlipProblem | message: Str {
   number_reused       | "has the number of a different delivery"
   before_opening      | "is dated before the household's opening reading"
   exceeds_tank        | "is for more oil than the tank holds"
+}
+
+pub table ReadingProblem | message: Str {
+  not_after_opening      | "a reading has to be dated after the household's opening"
+  outside_tank           | "a reading must be from 0 to the household's tank_gallons"
 }
 
 pub fn Account.new(take household: Household) -> Account { Account { household } }
@@ -96,6 +107,25 @@ pub fn Account.file(edit self, slip: Slip) {
   }
 
   @slips[slip.number] = slip
+}
+
+pub fn Account.add_reading(edit self, date: Date, gallons: Gallons) {
+  claim succeeds == (date > @household.opened and 0 <= gallons <= @household.tank_gallons)
+
+  // Of one day's readings, the lowest counts.
+  claim every number: Int {
+    had = (old @readings).get(number)
+    if succeeds and number == time.days_between(@household.opened, date) {
+      @readings.get(number) == min(gallons, had else gallons)
+    } else {
+      @readings.get(number) == had
+    }
+  }
+
+  if date <= @household.opened { fail ReadingProblem.not_after_opening }
+  if gallons < 0 or gallons > @household.tank_gallons { fail ReadingProblem.outside_tank }
+  day = time.days_between(@household.opened, date)
+  @readings[day] = min(gallons, @readings.get(day) else gallons)
 }
 
 pub fn Account.is_away(self, date: Date) -> Bool {

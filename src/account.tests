@@ -22,3 +22,10 @@ test "an absence includes its first and last days" {
   account.absences.push(absence(2, 3))
   expect [1, 2, 3, 4].map(number => account.is_away(day(number))) == [false, true, true, false]
 }
+
+test "of one day's readings, the lowest counts" {
+  var account = account_with(50, [])
+  for gallons in [90, 60, 75] { account.add_reading(day(3), Gallons(gallons)) }
+  account.add_reading(day(2), 80)
+  expect account.readings == Map.of_pairs([(2, 80), (3, 60)])
+}

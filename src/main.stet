@@ -45,7 +45,8 @@ fn save_sheets(folder: Path, sheets: Sheets) {
     system.TreeOptions { max_total_bytes: system.no_limit, mode: 0o666 },
     (edit tree) => {
       for sheet in Sheet.all {
-        tree.add_file(sheet.file_name(), add => add(sheets.text_of(sheet)))
+        text = sheets.text_of(sheet) else continue
+        tree.add_file(sheet.file_name(), add => add(text))
       }
     },
   )
@@ -76,6 +77,7 @@ fn run_review(folder: Path, options: Review) -> Text {
     weather: read_sheet(folder, :weather),
     slips: read_sheet(folder, :slips),
     absences: read_sheet(folder, :absences),
+    readings: read_sheet(folder, :readings) catch io.Error { reason: :missing, .. } { none },
   })
 
   office.check_weather(round)

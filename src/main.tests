@@ -7,6 +7,7 @@ const households: [u8] = embed "../example/households.csv"
 const weather: [u8] = embed "../example/weather.csv"
 const slips: [u8] = embed "../example/slips.csv"
 const absences: [u8] = embed "../example/absences.csv"
+const readings: [u8] = "household,date,gallons\n"
 const expected_review: [u8] = embed "../test/review.out"
 const expected_replay: [u8] = embed "../test/replay.out"
 const readme: [u8] = embed "../README.md"
@@ -51,7 +52,7 @@ test "a whole office's review agrees with the plain models" with scenarios {
   with_example(() => {
     office = offices.draw(each(0..20))
     for sheet in Sheet.all {
-      write_file("example/{sheet.file_name()}", office.sheets.text_of(sheet))
+      write_file("example/{sheet.file_name()}", office.sheets.text_of(sheet) else continue)
     }
 
     ran = run_command("review example --on {office.round.date} --next {office.round.next}")
@@ -108,6 +109,34 @@ test "a retyped slip is refused, and doesn't hide a dry date" with scenarios {
     write_file("example/slips.csv", concat([slips, retyped]))
     expect run_command("review example --on 2027-01-11")
       == refused(1, "slips.csv: line 6: slip S-0101 seems to be slip S101, retyped")
+  })
+}
+
+test "a bad reading refuses the records" with scenarios {
+  with_example(() => {
+    write_rows(:households, households, ["H1,Ames,250,2026-12-01,250,5"])
+    write_rows(:slips, slips, [])
+    write_rows(:absences, absences, [])
+    write_rows(:readings, readings, ["H1,2026-12-06,200", "H1,2026-12-07,250.1"])
+    expect run_command("review example --on 2026-12-11") == refused(
+      1,
+      "readings.csv: line 3: a reading must be from 0 to the household's tank_gallons",
+    )
+
+    write_rows(:readings, readings, ["H1,2026-12-01,200"])
+    expect run_command("review example --on 2026-12-11")
+      == refused(1, "readings.csv: line 2: a reading has to be dated after the household's opening")
+  })
+}
+
+test "a readings.csv that's empty or unreadable isn't taken for an absent one" with scenarios {
+  with_example(() => {
+    write_file("example/readings.csv", "")
+    expect run_command("review example --on 2027-01-11")
+      == refused(1, "readings.csv: has no column named household")
+
+    write_file("example/readings.csv", [0xff])
+    expect run_command("review example --on 2027-01-11").exit_code == 2
   })
 }
 

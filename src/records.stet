@@ -1,25 +1,32 @@
-// The office's four CSV files, and the checks that they have to pass.
+// The office's CSV files, and the checks that they have to pass.
 import csv
 import time { Date }
 import unicode
-import ./account { Absence, Account, Gallons, Household, Id, Slip, SlipProblem }
+import ./account { Absence, Account, Gallons, Household, Id, Reading, Slip, SlipProblem }
 import ./legacy { Fahrenheit, Temperatures }
 import ./round { Round }
 import ./weather { Weather }
 
-pub type Sheet = households | weather | slips | absences
+pub type Sheet = households | weather | slips | absences | readings
 
 pub fn Sheet.file_name(self) -> Text { "{@name}.csv" }
 
-// The text of each file.
-pub data Sheets { households: Text, weather: Text, slips: Text, absences: Text }
+// The text of each file. Only the readings may be absent.
+pub data Sheets {
+  households: Text,
+  weather: Text,
+  slips: Text,
+  absences: Text,
+  readings: Text? = none,
+}
 
-pub fn Sheets.text_of(self, sheet: Sheet) -> Str {
+pub fn Sheets.text_of(self, sheet: Sheet) -> Str? {
   match sheet {
     :households => @households
     :weather => @weather
     :slips => @slips
     :absences => @absences
+    :readings => @readings
   }
 }
 
@@ -58,6 +65,7 @@ pub fn parse(sheets: Sheets) -> Records {
   weather = parse_weather(sheets.weather)
   add_slips(edit accounts, sheets.slips)
   add_absences(edit accounts, sheets.absences)
+  if sheets.readings is some(text) { add_readings(edit accounts, text) }
   Records { accounts: accounts.values(), weather }
 }
 
@@ -328,5 +336,15 @@ fn add_absences(edit accounts: Map<Text, Account>, text: Str) {
     edit account = accounts.get(absence.household)
       else fail Sheet.absences.invalid(line, "there's no household {absence.household}")
     account.absences.push(absence)
+  }
+}
+
+fn add_readings(edit accounts: Map<Text, Account>, text: Str) {
+  for (line, reading) in rows<Reading>(:readings, text) {
+    edit account = accounts.get(reading.household)
+      else fail Sheet.readings.invalid(line, "there's no household {reading.household}")
+    account.add_reading(reading.date, reading.gallons) catch problem {
+      fail Sheet.readings.invalid(line, problem.message)
+    }
   }
 }

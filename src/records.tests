@@ -1,3 +1,4 @@
+import ./account { ReadingProblem }
 import ./samples { day }
 
 fn Sheets.replacing(self, sheet: Sheet, text: Str) -> Sheets {
@@ -6,7 +7,12 @@ fn Sheets.replacing(self, sheet: Sheet, text: Str) -> Sheets {
     :weather => Sheets { ..self, weather: text }
     :slips => Sheets { ..self, slips: text }
     :absences => Sheets { ..self, absences: text }
+    :readings => Sheets { ..self, readings: text }
   }
+}
+
+fn Sheets.contents(self, sheet: Sheet) -> Str {
+  @text_of(sheet) else panic("these tests have every file")
 }
 
 // Valid sheets, with more rows at the end of one.
@@ -16,9 +22,10 @@ fn sheets_with(sheet: Sheet, more: Str) -> Sheets {
     weather: "Date, High, Low\n2027-01-02, 30, 10\n2027-01-01, 40, 30\n",
     slips: "number,household,delivered,received,gallons,fill\nS1,H1,2027-01-01,2027-01-02,100,partial\n",
     absences: "household,first_day,last_day\n",
+    readings: "household,date,gallons\nH1,2027-01-02,40\n",
   }
 
-  sheets.replacing(sheet, sheets.text_of(sheet) + more)
+  sheets.replacing(sheet, sheets.contents(sheet) + more)
 }
 
 fn refusal(sheet: Sheet, row: Str) -> Text {
@@ -148,6 +155,23 @@ test "bad slips and absences are refused" {
   expect refusal(:absences, "H1,2027-01-02,2027-01-01").contains("last_day is before first_day")
 }
 
+test "bad readings are refused, even if a lower one or the round would leave them out" {
+  expect refusal(:readings, "H9,2027-01-02,40") == "line 3: there's no household H9"
+  for row in ["H1,2027-01-02,-0.1", "H1,2027-01-02,200.1", "H2,2072-01-02,200.1"] {
+    expect refusal(:readings, row) == "line 3: {ReadingProblem.outside_tank.message}"
+  }
+
+  for row in ["H1,2027-01-01,40", "H1,2026-12-31,40"] {
+    expect refusal(:readings, row) == "line 3: {ReadingProblem.not_after_opening.message}"
+  }
+
+  for row in ["H1,2027-01-02,", "H1,2027-01-02,1/4", "H1,2027-01-02,31.25", "H1,2027-02-30,40"] {
+    expect refusal(:readings, row).contains("line 3")
+  }
+
+  expect refusal(:readings, "H1,2027-01-02,0\nH2,9999-12-31,200") == "accepted"
+}
+
 test "an empty file isn't taken for one with no rows" {
   expect parse(Sheets { ..sheets_with(:slips, ""), slips: "" }) fails Invalid {
     sheet: :slips,
@@ -170,12 +194,13 @@ table another_row(sheet: Sheet) -> Str {
   :weather    => "2027-01-03,40,30"
   :slips      => "S2,H2,2027-01-01,2027-01-02,100,full"
   :absences   => "H1,2027-01-01,2027-01-02"
+  :readings   => "H2,2027-01-02,30"
 }
 
 // A valid file, with a column at each end that the program has no use for.
 fn with_notes(sheet: Sheet, note: Str) -> Text {
   sheets = sheets_with(sheet, another_row(sheet))
-  sheets.text_of(sheet).lines().map(line => ",{line},{note}\n").join("")
+  sheets.contents(sheet).lines().map(line => ",{line},{note}\n").join("")
 }
 
 fn Records.row_count(self, sheet: Sheet) -> Int {
@@ -184,6 +209,7 @@ fn Records.row_count(self, sheet: Sheet) -> Int {
     :weather => [0, 1, 2].count(at => @weather.reaches(day(at)) and @weather.reaches(day(at + 1)))
     :slips => @accounts.sum(account => account.slips.size)
     :absences => @accounts.sum(account => account.absences.size)
+    :readings => @accounts.sum(account => account.readings.size)
   }
 }
 
