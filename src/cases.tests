@@ -3,12 +3,13 @@
 // opens.
 import random { Rng }
 import time { Date }
-import ./account { Absence, Account, Fill, Gallons, Household, Id, KFactor, Slip }
+import ./account { Absence, Account, Fill, Gallons, Household, Id, KFactor, Reading, Slip }
 import ./round { Round }
 import ./samples { day, weather_of }
 import ./weather { Weather }
 
 pub type DayNumber = Int where 0 <= it < 90
+pub type LaterDay = Int where 0 < it <= 90
 pub type Delay = Int where 0 <= it < 20
 pub type RoundLength = Int where 1 <= it <= 60
 pub type Capacity = Int where 1 <= it <= 1_000_000
@@ -25,6 +26,8 @@ pub data Delivery { on: DayNumber, delay: Delay, copy_delay: Delay?, share: Shar
 
 pub fn Delivery.arrival(self) -> Int { @on + min(@delay, @copy_delay else @delay) }
 
+pub data Gauge { on: LaterDay, share: Share }
+
 pub data Case {
   capacity: Capacity,
   opening_share: Share,
@@ -32,6 +35,7 @@ pub data Case {
   lead: Delay,  // the days of weather before the opening
   deliveries: List<Delivery>,
   absences: List<(DayNumber, Delay)>,
+  readings: List<Gauge> = [],
   pattern: Pattern,
   today: DayNumber,
   round_length: RoundLength,
@@ -39,6 +43,7 @@ pub data Case {
 
 pub fn Case.opening(self) -> Int { @capacity * @opening_share / 2000 }
 pub fn Case.oil(self, delivery: Delivery) -> Int { max(@capacity * delivery.share / 2000, 1) }
+pub fn Case.shown(self, gauge: Gauge) -> Int { @capacity * gauge.share / 2000 }
 pub fn Case.next(self) -> Int { @today + @round_length }
 pub fn Case.date(self, number: Int) -> Date { day(@lead + number) }
 pub fn Case.outdoors(self, number: Int) -> Int { @pattern[(@lead + number) % @pattern.size] }
@@ -87,6 +92,22 @@ pub fn borderline(edit rng: Rng) -> Case {
   case
 }
 
+// Adds readings, which often show an empty or a full tank, and fall on or beside the day of a
+// delivery, another reading or the round.
+pub fn Case.with_readings(self, edit rng: Rng) -> Case {
+  var readings = List<Gauge>(), busy_days = @deliveries.map(one => Int(one.on))
+  busy_days.push(@today)
+  for _ in 0..rng.below(7) {
+    near = busy_days[rng.below(busy_days.size)] + rng.between(-1, 1)
+    on = LaterDay.of(if rng.chance(0.6) { near } else { rng.below(90) }) else continue
+    share = if rng.chance(0.4) { 2000 * rng.below(2) } else { rng.between(0, 2000) }
+    readings.push(Gauge { on, share })
+    busy_days.push(on)
+  }
+
+  Case { ..self, readings }
+}
+
 // The rest turn a case into what the program takes.
 pub fn Case.round(self) -> Round { Round { date: @date(@today), next: @date(@next()) } }
 
@@ -110,6 +131,14 @@ pub fn Case.absence_rows(self, household: Id) -> List<Absence> {
     household,
     first_day: @date(first),
     last_day: @date(first + more),
+  })
+}
+
+pub fn Case.reading_rows(self, household: Id) -> List<Reading> {
+  @readings.map(one => Reading {
+    household,
+    date: @date(one.on),
+    gallons: Gallons.units(@shown(one)),
   })
 }
 
@@ -137,5 +166,6 @@ pub fn Case.account(self) -> Account {
   var account = Account(@household("H1"))
   account.absences = @absence_rows("H1")
   for slip in @slip_rows("H1") { account.file(slip) }
+  for row in @reading_rows("H1") { account.add_reading(row.date, row.gallons) }
   account
 }

@@ -10,8 +10,12 @@ import ./weather { Weather }
 // How far the thermostat is taken to be turned down in an empty home, in degrees.
 const setback = 10
 
-// `cold` is the degree days that the home was heated against. Deliveries come before a day's burn.
-pub data Day { cold: Size, delivered: Gallons, is_filled: Bool } where delivered >= 0
+// `cold` is the degree days that the home was heated against. A reading comes before the day's
+// deliveries, and they come before its burn.
+pub data Day { cold: Size, delivered: Gallons, is_filled: Bool, reading: Gallons? = none }
+  where delivered >= 0
+
+pub fn Day.has_known_level(self) -> Bool { @is_filled or @reading is not none }
 
 spec fn counts_on(slip: Slip, account: Account, round: Round, day: Int) -> Bool {
   slip.received <= round.date and time.days_between(account.household.opened, slip.delivered) == day
@@ -28,12 +32,18 @@ pub spec fn cold_on(account: Account, weather: Weather, round: Round, day: Int) 
   if was_away { max(outdoors - 10, 0) } else { outdoors }
 }
 
+pub spec fn reading_on(account: Account, round: Round, day: Int) -> Gallons? {
+  if day > time.days_between(account.household.opened, round.date) { return none }
+  account.readings.get(day)
+}
+
 // Returns the days from the account's opening to the eve of the next round.
 pub fn write(account: Account, weather: Weather, round: Round) -> List<Day> {
   require account.household.opened <= round.date
 
   claim result.size == time.days_between(account.household.opened, round.next)
   claim every at, day in result { day.cold == cold_on(account, weather, round, at) }
+  claim every at, day in result { day.reading == reading_on(account, round, at) }
 
   // Each slip that has arrived counts on its delivery date, and on no other.
   claim every at, day in result {
@@ -61,6 +71,11 @@ pub fn write(account: Account, weather: Weather, round: Round) -> List<Day> {
       .sum(slip => if slip.received <= round.date { slip.gallons.units } else { 0 })
 
   var days = days_without_deliveries(account, weather, round)
+  today = time.days_between(account.household.opened, round.date)
+  for at, gallons in account.readings {
+    if at <= today { days[at].reading = gallons }
+  }
+
   slips = account.slips.values()
   for done, slip in slips {
     invariant every at, day in days {
@@ -85,13 +100,7 @@ pub fn write(account: Account, weather: Weather, round: Round) -> List<Day> {
     if slip.fill == :full { day.is_filled = true }
   }
 
-  proof cold_adds_up(
-    days,
-    weather,
-    account.household.opened,
-    time.days_between(account.household.opened, round.date),
-    days.size,
-  )
+  proof cold_adds_up(days, weather, account.household.opened, today, days.size)
   days
 }
 
@@ -101,6 +110,7 @@ pub spec fn differ_only_in_arrival(a: Account, b: Account, round: Round) -> Bool
   (ours, theirs) = (a.slips.values(), b.slips.values())
   a.household == b.household
     and a.absences == b.absences
+    and a.readings == b.readings
     and ours.size == theirs.size
     and every at, slip in ours {
       slip.delivered == theirs[at].delivered
@@ -113,7 +123,9 @@ pub spec fn differ_only_in_arrival(a: Account, b: Account, round: Round) -> Bool
 fn days_without_deliveries(account: Account, weather: Weather, round: Round) -> List<Day> {
   claim result.size == time.days_between(account.household.opened, round.next)
   claim every at, day in result {
-    day.cold == cold_on(account, weather, round, at) and day.delivered == 0 and not day.is_filled
+    day.cold == cold_on(account, weather, round, at)
+      and day.delivered == 0
+      and not day.has_known_level()
   }
 
   opened = account.household.opened

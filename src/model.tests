@@ -23,6 +23,16 @@ fn Case.last_fill(self, is_wanted: fn(Int) -> Bool) -> Int? {
   @known().filter(one => one.fill == :full and is_wanted(one.on)).map(one => Int(one.on)).max()
 }
 
+fn Case.reading_on(self, number: Int) -> Int? {
+  @readings.filter(one => one.on == number and one.on <= @today).map(one => @shown(one)).min()
+}
+
+// The day of the last level that's known before this day's deliveries.
+fn Case.known_on(self, number: Int) -> Int {
+  read_on = @readings.map(one => Int(one.on)).filter(on => on <= min(number, @today)).max()
+  max(@last_fill(on => on < number) else 0, read_on else 0)
+}
+
 fn Case.oil_on(self, number: Int) -> Int {
   @known().sum(one => if one.on == number { @oil(one) } else { 0 })
 }
@@ -50,10 +60,9 @@ pub fn newer(case: Case) -> Forecast {
   for number in 0..case.next() {
     deliveries = case.known().filter(one => one.on == number)
     added = deliveries.sum(one => case.oil(one))
-    level += added
+    level = (case.reading_on(number) else level) + added
     if added > 0 and level >= capacity {
-      known_on = case.last_fill(on => on < number) else 0
-      is_top_up = 5 * added <= capacity and case.cold(known_on, number) < 300
+      is_top_up = 5 * added <= capacity and case.cold(case.known_on(number), number) < 300
       level = if is_top_up { capacity * 9 / 10 } else { min(added, capacity * 9 / 10) }
     }
 
@@ -63,7 +72,7 @@ pub fn newer(case: Case) -> Forecast {
     if level == 0 and number >= case.today and dry_on is none { dry_on = number }
   }
 
-  unsure = (case.cold(case.last_fill(_ => true) else 0, case.next()) * oil).ceil_div(lasts)
+  unsure = (case.cold(case.known_on(case.next()), case.next()) * oil).ceil_div(lasts)
   reserve = capacity.ceil_div(10) + min((unsure * 15).ceil_div(100), capacity.ceil_div(4))
   Forecast {
     gallons: Gallons.units(level_today),
@@ -111,7 +120,10 @@ fn check(case: Case) {
   expect old_version.forecast(account, weather, round) == older(case)
 }
 
-test "each forecast agrees with its plain model" (case: Case) { check(case) }
+test "each forecast agrees with its plain model" (case: Case) {
+  check(case)
+  check(Case { ..case, readings: [] })
+}
 
 test "each forecast agrees with its plain model for ordinary homes" {
   var rng = random.new(1)
@@ -121,4 +133,12 @@ test "each forecast agrees with its plain model for ordinary homes" {
 test "each forecast agrees with its plain model at the edges of the rules" {
   var rng = random.new(1)
   for _ in 0..2000 { check(cases.borderline(edit rng)) }
+}
+
+test "each forecast agrees with its plain model when gauges are read" {
+  var rng = random.new(1)
+  for _ in 0..1000 {
+    check(cases.ordinary(edit rng).with_readings(edit rng))
+    check(cases.borderline(edit rng).with_readings(edit rng))
+  }
 }

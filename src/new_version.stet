@@ -11,7 +11,7 @@ import ./weather { Weather }
 fn estimate_age(days: [Day]) -> Size {
   claim result == tank.cold_since_known(days)
 
-  known_at = days.find_last_where(day => day.is_filled) else 0
+  known_at = days.find_last_where(day => day.has_known_level()) else 0
   days[known_at..].sum(day => day.cold)
 }
 
@@ -25,10 +25,16 @@ fn reserve(capacity: Volume, days: [Day], rate: Rate) -> Gallons {
   capacity.div(10, :up) + min((burned * 15).div(100, :up), capacity.div(4, :up))
 }
 
-spec fn is_since_last_fill(slip: Slip, account: Account, round: Round) -> Bool {
-  slip.received <= round.date and account.slips.values().all(other => {
-    other.received > round.date or other.fill == :partial or other.delivered < slip.delivered
-  })
+spec fn is_since_last_full_tank(slip: Slip, account: Account, round: Round) -> Bool {
+  opened = account.household.opened
+  slip.received <= round.date
+    and account.slips.values().all(other => {
+      other.received > round.date or other.fill == :partial or other.delivered < slip.delivered
+    })
+    and every day in time.days_between(opened, slip.delivered) + 1
+        ..=time.days_between(opened, round.date) {
+          account.readings.get(day) != account.household.tank_gallons
+        }
 }
 
 pub fn forecast(account: Account, weather: Weather, round: Round) -> Forecast {
@@ -37,15 +43,16 @@ pub fn forecast(account: Account, weather: Weather, round: Round) -> Forecast {
   // A tank that's thought to be empty already is never passed over, even in a warm week.
   claim if result.gallons == 0 { result.dry_on is not none }
 
-  // After a partial delivery, the tank isn't full again until a slip says so.
+  // After a partial delivery, the tank isn't full again until a slip or a later reading says so.
   claim every partial in account.slips.values() {
-    if is_since_last_fill(partial, account, round) {
+    if is_since_last_full_tank(partial, account, round) {
       result.gallons < account.household.tank_gallons
     }
   }
 
-  // A home that has never been filled has no more than its opening reading and its slips show.
-  claim if account.slips.values().all(slip => slip.received > round.date or slip.fill == :partial) {
+  // A home that has never been filled or read has no more than its opening and its slips show.
+  claim if account.slips.values().all(slip => slip.received > round.date or slip.fill == :partial)
+      and (every day, _ in account.readings { diary.reading_on(account, round, day) is none }) {
     result.gallons.units
       <= account.household.opening_gallons.units
         + account.slips.values()
@@ -91,7 +98,7 @@ pub fn forecast(account: Account, weather: Weather, round: Round) -> Forecast {
   dry_on = round.first_day_where(elapsed => levels[today + elapsed + 1] == 0)
   proof tank.level_is_on_record(household, days, rate, levels, today)
   prove every partial in account.slips.values() {
-    if is_since_last_fill(partial, account, round) {
+    if is_since_last_full_tank(partial, account, round) {
       tank.level_on(levels, household, days, today) < household.tank_gallons.units
     }
   } by {

@@ -32,3 +32,9 @@ test "a slip from the day of the round counts" {
   expect forecast(account_with(10, [slip(1, 0, 50, :partial)]), steady_cold(), week_from(0)).gallons
     == 60
 }
+
+test "oil delivered before a reading isn't added to it, whenever its slip comes" {
+  var account = account_with(100, [slip(1, 4, 50, each(:partial, :full), days_late: each(0..6))])
+  account.add_reading(day(5), 70)
+  expect forecast(account, weather_of(List.filled(20, 0)), week_from(8)).gallons == 70
+}

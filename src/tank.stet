@@ -14,17 +14,22 @@ fn is_refuted(level: Gallons, day: Day, capacity: Volume) -> Bool {
   not day.is_filled and day.delivered > 0 and level + day.delivered >= capacity
 }
 
-// The degree days from the last known level, the opening or a fill, to the end of these days.
+// The degree days from the last known level (the opening, a fill or a reading) to the end of these
+// days.
 pub spec fn cold_since_known(days: [Day]) -> Int {
-  days[(days.find_last_where(day => day.is_filled) else 0)..].sum(day => day.cold)
+  days[(days.find_last_where(day => day.has_known_level()) else 0)..].sum(day => day.cold)
 }
 
 // What `after_deliveries` returns, in tenths of a gallon.
-pub spec fn morning_level(level: Int, day: Day, capacity: Int, age: Int) -> Int {
+pub spec fn morning_level(estimate: Int, day: Day, capacity: Int, age: Int) -> Int {
+  level = day.reading?.units else estimate
   delivered = day.delivered.units
   if day.is_filled { return capacity }
   if delivered == 0 or level + delivered < capacity { return level + delivered }
-  if 5 * delivered <= capacity and age < 300 { return capacity * 9 / 10 }
+  if 5 * delivered <= capacity and (age < 300 or day.reading is not none) {
+    return capacity * 9 / 10
+  }
+
   min(delivered, capacity * 9 / 10)
 }
 
@@ -38,9 +43,16 @@ pub spec fn level_on(left: [Gallons], household: Household, days: [Day], at: Int
   )
 }
 
-// Whether `left` has the level before each day's deliveries, and then at the end of the last day.
+pub spec fn readings_fit(days: [Day], household: Household) -> Bool {
+  every day in days {
+    if day.reading is some(gallons) { 0 <= gallons <= household.tank_gallons }
+  }
+}
+
+// Whether `left` has the estimate that each day begins with, and then the last day's end.
 pub spec fn are_levels(left: [Gallons], household: Household, days: [Day], rate: Rate) -> Bool {
   left.size == days.size + 1
+    and readings_fit(days, household)
     and left[0] == household.opening_gallons
     and (every level in left { 0 <= level <= household.tank_gallons })
     and every at, day in days {
@@ -48,27 +60,30 @@ pub spec fn are_levels(left: [Gallons], household: Household, days: [Day], rate:
     }
 }
 
-// `age` is the degree days since the level was last known.
-pub fn after_deliveries(level: Gallons, day: Day, capacity: Volume, age: Int) -> Gallons {
-  claim result.units == morning_level(level.units, day, capacity.units, age)
+// `age` is the degree days since the level was last known, before this day.
+pub fn after_deliveries(estimate: Gallons, day: Day, capacity: Volume, age: Int) -> Gallons {
+  claim result.units == morning_level(estimate.units, day, capacity.units, age)
   claim if day.is_filled { result == capacity }
-  claim if not day.is_filled and level + day.delivered < capacity {
-    result == level + day.delivered
+  claim if not day.is_filled and (day.reading else estimate) + day.delivered < capacity {
+    result == (day.reading else estimate) + day.delivered
   }
 
   if day.is_filled { return capacity }
+  level = day.reading else estimate
   if not is_refuted(level, day, capacity) { return level + day.delivered }
 
   // Stopping at the brim here would treat a partial delivery as a full tank.
   nearly_full = (capacity * 9).div(10, :down)
 
   // A fresh estimate is seldom far out. Otherwise, only the oil just delivered is sure to be there.
-  is_top_up = day.delivered * 5 <= capacity and age < fresh_for
+  is_top_up = day.delivered * 5 <= capacity and (age < fresh_for or day.reading is not none)
   if is_top_up { nearly_full } else { min(day.delivered, nearly_full) }
 }
 
-// Returns the level before each day's deliveries, and then at the end of the last day.
+// Returns the level before each day's reading and deliveries, and then at the end of the last day.
 pub fn levels(household: Household, days: [Day], rate: Rate) -> List<Gallons> {
+  proved require readings_fit(days, household)
+
   claim result.size == days.size + 1 and result[0] == household.opening_gallons
   claim every level in result { 0 <= level <= household.tank_gallons }
   claim every at, day in days {
@@ -81,8 +96,10 @@ pub fn levels(household: Household, days: [Day], rate: Rate) -> List<Gallons> {
   // Soon after a known level, a small delivery takes away no oil but the top tenth of the tank.
   claim every at, day in days {
     capacity = household.tank_gallons.units
-    if 5 * day.delivered.units <= capacity and cold_since_known(days[..at]) < 300 {
-      result[at + 1].units >= min(result[at].units, capacity * 9 / 10) - rate.tenths_for(day.cold)
+    is_fresh = day.reading is not none or cold_since_known(days[..at]) < 300
+    if 5 * day.delivered.units <= capacity and is_fresh {
+      result[at + 1].units
+        >= min((day.reading else result[at]).units, capacity * 9 / 10) - rate.tenths_for(day.cold)
     }
   }
 
@@ -92,7 +109,7 @@ pub fn levels(household: Household, days: [Day], rate: Rate) -> List<Gallons> {
 
     morning = after_deliveries(found[at], day, household.tank_gallons, age)
     found.push(max(morning - rate.burn(day.cold), 0))
-    age = if day.is_filled { day.cold } else { age + day.cold }
+    age = if day.has_known_level() { day.cold } else { age + day.cold }
   }
 
   found
@@ -100,10 +117,17 @@ pub fn levels(household: Household, days: [Day], rate: Rate) -> List<Gallons> {
 
 // The most oil that the records allow for on the last of these days, once its deliveries are in.
 pub spec fn oil_on_record(household: Household, days: [Day], rate: Rate) -> Int {
-  fill = days.find_last_where(day => day.is_filled)
-  known = if fill is none { household.opening_gallons } else { household.tank_gallons }
-  burned = days[(fill else 0)..max(days.size - 1, 0)].sum(day => rate.tenths_for(day.cold))
-  delivered = days[if fill is some(at) { at + 1 } else { 0 }..].sum(day => day.delivered.units)
+  if days.is_empty() { return household.opening_gallons.units }
+  at = days.find_last_where(day => day.has_known_level()) else 0
+  is_fill = days[at].is_filled
+  known = if is_fill {
+    household.tank_gallons
+  } else {
+    days[at].reading else household.opening_gallons
+  }
+
+  burned = days[at..days.size - 1].sum(day => rate.tenths_for(day.cold))
+  delivered = days[if is_fill { at + 1 } else { at }..].sum(day => day.delivered.units)
   max(known.units - burned, 0) + delivered
 }
 
@@ -111,5 +135,5 @@ pub proof fn partial_is_never_full(level: Gallons, day: Day, capacity: Volume, a
   require not day.is_filled
 
   claim if day.delivered > 0 { after_deliveries(level, day, capacity, age) < capacity }
-  claim after_deliveries(level, day, capacity, age) <= level + day.delivered
+  claim after_deliveries(level, day, capacity, age) <= (day.reading else level) + day.delivered
 }

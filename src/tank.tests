@@ -39,3 +39,15 @@ test "a top-up doesn't make the level known, as a fill does" {
     degree_days: 15,
   }) == [200, 170, 170, 190, 170, 30]
 }
+
+test "a reading replaces the estimate, up or down, before the day's deliveries" {
+  days = [Day { ..partial(0), reading: 200 }, Day { ..partial(50), reading: 0 }]
+  expect levels(household(40), days, rate) == [40, 194, 44]
+}
+
+test "a reading is a known level for a top-up, from its own day on" {
+  (long_wait, gauged) = (Day { ..partial(0), cold: 300 }, Day { ..partial(0), reading: 190 })
+  expect levels(household(100), [long_wait, gauged, partial(40)], rate) == [100, 40, 184, 174]
+  expect levels(household(100), [long_wait, Day { ..gauged, delivered: 40 }], rate)
+    == [100, 40, 174]
+}

@@ -11,12 +11,12 @@ pub proof fn level_is_on_record(
   require are_levels(left, household, days, rate), 0 <= today < days.size
 
   claim level_on(left, household, days, today) <= oil_on_record(household, days[..today + 1], rate)
-  claim if days.all(day => not day.is_filled) {
+  claim if days.all(day => not day.has_known_level()) {
     level_on(left, household, days, today)
       <= household.opening_gallons.units + days.sum(day => day.delivered.units)
   }
 
-  start = days[..today + 1].find_last_where(day => day.is_filled) else 0
+  start = days[..today + 1].find_last_where(day => day.has_known_level()) else 0
   only_deliveries_add_oil(household, days, rate, left, start, today)
 }
 
@@ -29,7 +29,7 @@ proof fn only_deliveries_add_oil(
   end: Int,
 ) {
   require are_levels(left, household, days, rate), 0 <= start <= end < days.size
-  require every at in start + 1..=end { not days[at].is_filled }
+  require every at in start + 1..=end { not days[at].has_known_level() }
 
   claim level_on(left, household, days, end)
     <= max(
@@ -53,6 +53,7 @@ pub proof fn stays_below_full(
 ) {
   require are_levels(left, household, days, rate), 0 <= start <= end < days.size
   require days[start].delivered > 0, every at in start..=end { not days[at].is_filled }
+  require every at in start + 1..=end { days[at].reading != household.tank_gallons }
 
   claim level_on(left, household, days, end) < household.tank_gallons.units
 
