@@ -35,13 +35,16 @@ fn starting_rate(household: Household) -> Rate {
   Rate { gallons: 100, degree_days: household.k_factor.units }
 }
 
-// In degree days: about six weeks of midwinter, and about one.
+// In degree days: about six weeks of midwinter, about one, and about two.
 const memory = 1500
 const least_evidence = 300
+const least_for_gauge = 600
 
 // Running totals since the opening, on a morning when the level was known and not just estimated.
 // `large_fills` counts those that found the tank nearly empty.
-data Mark { cold: Size, burned: Gallons, large_fills: Size }
+data Mark { day: Size, is_reading: Bool, cold: Size, burned: Gallons, large_fills: Size }
+
+const opening = Mark { day: 0, is_reading: false, cold: 0, burned: 0, large_fills: 0 }
 
 spec fn cold_before(days: [Day], at: Int) -> Int {
   days.first_items(max(at, 0)).sum(day => day.cold)
@@ -75,28 +78,33 @@ proof fn span_counts_large_fill(household: Household, days: [Day], at: Int, last
   }
 }
 
-spec fn is_mark_of(mark: Mark, household: Household, days: [Day], at: Int) -> Bool {
-  mark.cold == cold_before(days, at)
-    and mark.burned.units == burned_before_fill(household, days, at)
-    and mark.large_fills == large_fills_through(household, days, at)
+// The tenths of a gallon burned from the opening to a day's last known level.
+spec fn burned_before_known(household: Household, days: [Day], at: Int) -> Int {
+  day = days.get(at) else return 0
+  if day.is_filled { return burned_before_fill(household, days, at) }
+  household.opening_gallons.units
+    + days[..at].sum(past => past.delivered.units)
+    - (day.reading?.units else 0)
 }
 
-// The level is only known at the opening and after a fill. A partial delivery makes no mark, but
-// its oil counts as burned by the time of the next one.
+spec fn is_mark_of(mark: Mark, household: Household, days: [Day]) -> Bool {
+  days.get(mark.day) is some(day)
+    and day.has_known_level()
+    and mark.is_reading != day.is_filled
+    and mark.cold == cold_before(days, mark.day)
+    and mark.burned.units == burned_before_known(household, days, mark.day)
+    and mark.large_fills == large_fills_through(household, days, mark.day)
+}
+
+// The level is only known at the opening, after a fill and at a reading. A partial delivery makes
+// no mark, but its oil counts as burned by the time of the next one. A day with a reading and a
+// fill has just the fill's mark, since that's the later.
 fn marks(household: Household, days: [Day]) -> List<Mark> {
-  claim result.size == 1 + days.count(day => day.is_filled)
-  claim result[0].cold == 0 and result[0].burned == 0 and result[0].large_fills == 0
-  claim every number in 1..result.size {
-    any at, day in days {
-      day.is_filled and is_mark_of(result[number], household, days, at)
-    }
-  }
+  claim result.size == 1 + days.count(day => day.has_known_level())
+  claim result[0] == opening
+  claim every number in 1..result.size { is_mark_of(result[number], household, days) }
 
-  claim if days.find_last_where(day => day.is_filled) is some(at) {
-    is_mark_of(result[result.size - 1], household, days, at)
-  }
-
-  var found: List<Mark> = [Mark { cold: 0, burned: 0, large_fills: 0 }]
+  var found: List<Mark> = [opening]
   var cold = 0, supplied = household.opening_gallons, large_fills = 0
   for done, day in days {
     invariant cold == days[..done].sum(seen => seen.cold)
@@ -104,16 +112,16 @@ fn marks(household: Household, days: [Day]) -> List<Mark> {
       == household.opening_gallons.units + days[..done].sum(seen => seen.delivered.units)
 
     invariant large_fills == days[..done].count(seen => shows_nearly_empty(seen, household))
-    invariant if days[..done].find_last_where(seen => seen.is_filled) is some(at) {
-      is_mark_of(found[found.size - 1], household, days, at)
+
+    if day.is_filled {
+      if day.delivered * 10 >= household.tank_gallons * 9 { large_fills += 1 }
+      burned = supplied + day.delivered - household.tank_gallons
+      found.push(Mark { day: done, is_reading: false, cold, burned, large_fills })
+    } else if day.reading is some(level) {
+      found.push(Mark { day: done, is_reading: true, cold, burned: supplied - level, large_fills })
     }
 
     supplied += day.delivered
-    if day.is_filled {
-      if day.delivered * 10 >= household.tank_gallons * 9 { large_fills += 1 }
-      found.push(Mark { cold, burned: supplied - household.tank_gallons, large_fills })
-    }
-
     cold += day.cold
   }
 
@@ -164,7 +172,7 @@ spec fn Rate.is_learned_from(
   }
 }
 
-pub fn learn(household: Household, days: [Day]) -> Rate {
+fn rate_from_fills(household: Household, days: [Day], known: [Mark]) -> Rate {
   // Partial deliveries alone teach nothing.
   claim if days.all(day => not day.is_filled) {
     result.gallons == 100 and result.degree_days == household.k_factor.units
@@ -206,11 +214,9 @@ pub fn learn(household: Household, days: [Day]) -> Rate {
   }
 
   start = starting_rate(household)
-  known = marks(household, days)
-  if known.size == 1 { return start }
-
-  latest = known[known.size - 1]
-  earlier = known.last_where(mark => latest.cold - mark.cold >= memory) else known[0]
+  latest = known[1..].last_where(mark => not mark.is_reading) else return start
+  earlier = known.last_where(mark => not mark.is_reading and latest.cold - mark.cold >= memory)
+    else known[0]
   cold = latest.cold - earlier.cold
 
   // A few mild days say little, so the starting rate makes up the evidence that's missing.
@@ -221,7 +227,8 @@ pub fn learn(household: Household, days: [Day]) -> Rate {
   proof compare_with_starting_burn(household, degree_days)
 
   // A gauge that read low looks like thrift over a short span, and a tank that stood dry over any.
-  is_doubtful = cold < memory or latest.large_fills > earlier.large_fills
+  ran_out = days[earlier.day + 1..latest.day + 1].any(day => day.reading == 0)
+  is_doubtful = cold < memory or latest.large_fills > earlier.large_fills or ran_out
   if is_doubtful and gallons < at_starting_rate { return start }
 
   spec last = days.find_last_where(day => day.is_filled) else 0
@@ -235,4 +242,17 @@ pub fn learn(household: Household, days: [Day]) -> Rate {
 
   // A home that seems to burn next to nothing has more likely been empty, or out of oil.
   Rate { gallons: max(gallons, at_starting_rate.div(2, :up)), degree_days }
+}
+
+pub fn learn(household: Household, days: [Day]) -> Rate {
+  known = marks(household, days)
+  from_fills = rate_from_fills(household, days, known)
+  latest = known[known.size - 1]
+  earlier =
+    known.last_where(mark => latest.cold - mark.cold >= least_for_gauge) else return from_fills
+  if not latest.is_reading and not earlier.is_reading { return from_fills }
+
+  // Gauges stick, so a reading can only speed the rate up.
+  (gallons, degree_days) = (latest.burned - earlier.burned, latest.cold - earlier.cold)
+  if gallons < from_fills.burn(degree_days) { from_fills } else { Rate { gallons, degree_days } }
 }

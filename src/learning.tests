@@ -3,8 +3,9 @@ import ./diary
 import ./samples { absence, account_with, slip, steady_cold, week_from }
 
 // The K-factor that's learned by day 100, from a start of 5, at 30 degree days a day.
-fn learned(opening_gallons: Gallons, slips: [Slip]) -> KFactor {
-  account = account_with(opening_gallons, slips)
+fn learned(opening_gallons: Gallons, slips: [Slip], readings: [(Int, Gallons)] = []) -> KFactor {
+  var account = account_with(opening_gallons, slips)
+  for (on, gallons) in readings { account.add_reading(samples.day(on), gallons) }
   learn(account.household, diary.write(account, steady_cold(), week_from(100))).k_factor()
 }
 
@@ -56,6 +57,31 @@ test "an absence isn't mistaken for thrift" {
   account.absences.push(absence(0, 29))
   expect learn(account.household, diary.write(account, steady_cold(), week_from(40))).k_factor()
     == 5
+}
+
+test "a reading speeds the rate up over 600 degree days or more, and never slows it" {
+  expect learned(200, [], [(20, 50)]) == 4
+  expect learned(200, [], [(19, 50)]) == 5
+  expect learned(100, [], [(20, each(50, 100, 200))]) == 5
+}
+
+test "the second rate is from the latest pair of known levels, if either is a reading" {
+  expect learned(200, [], [(9, 200), (10, 170), (11, 200), (30, 20)]) == 4
+  expect learned(200, [slip(1, 30, 150, :full)], [(10, 200)]) == 4
+
+  // A fill comes after its day's reading, so these pairs are of two fills.
+  fills = [slip(1, 10, 30, :full), slip(2, 30, 150, :full)]
+  expect learned(200, fills, [(each(10, 20, 30), 10)]) == 5
+}
+
+test "a span can't slow the rate if the home ran out after its first day, and by its last" {
+  fills = [slip(1, 10, 60, :full), slip(2, 60, 160, :full)]
+  expect learned(200, fills, [(each(11, 60), 0)]) == 5
+  expect learned(200, fills, [(each(9, 10), 0)]) == 9.38
+  expect learned(200, fills, [(each(11, 60), 0.1)]) == 9.38
+
+  // This is the second rate: 360 gallons in 51 days.
+  expect learned(200, fills, [(61, 0)]) == 4.25
 }
 
 test "an absurd rate over an absurd span doesn't overflow" {

@@ -38,7 +38,7 @@ fn Case.oil_on(self, number: Int) -> Int {
 }
 
 // Returns some oil, and the degree days that it lasts.
-fn Case.rate(self) -> (Int, Int) {
+fn Case.first_rate(self) -> (Int, Int) {
   end = @last_fill(_ => true) else return (1000, @k_factor)
   start = @last_fill(on => @cold(on, end) >= 1500)
   var burned = @known().sum(one => if (start else -1) < one.on <= end { @oil(one) } else { 0 })
@@ -48,8 +48,38 @@ fn Case.rate(self) -> (Int, Int) {
   slowest = (500 * (cold + missing)).ceil_div(@k_factor)
   (oil, lasts) = (max(burned + (1000 * missing).ceil_div(@k_factor), slowest), cold + missing)
   nearly_empty = @last_fill(on => on > (start else -1) and 10 * @oil_on(on) >= 9 * @capacity)
-  may_slow = cold >= 1500 and nearly_empty is none
+  ran_out = @readings.any(one => (start else 0) < one.on <= end and @shown(one) == 0)
+  may_slow = cold >= 1500 and nearly_empty is none and not ran_out
   if may_slow or oil * @k_factor >= 1000 * lasts { (oil, lasts) } else { (1000, @k_factor) }
+}
+
+// `adds_from` is the first day whose deliveries aren't in `oil`.
+data Level { on: Int, oil: Int, adds_from: Int, is_reading: Bool = false }
+
+fn Case.known_levels(self) -> List<Level> {
+  var levels: List<Level> = [Level { on: 0, oil: @opening(), adds_from: 0 }]
+  for on in 0..=@today {
+    if @reading_on(on) is some(oil) {
+      levels.push(Level { on, oil, adds_from: on, is_reading: true })
+    }
+
+    if @last_fill(filled => filled == on) is not none {
+      levels.push(Level { on, oil: @capacity, adds_from: on + 1 })
+    }
+  }
+
+  levels
+}
+
+fn Case.rate(self) -> (Int, Int) {
+  (oil, lasts) = @first_rate()
+  levels = @known_levels()
+  end = levels[levels.size - 1]
+  start = levels.last_where(one => @cold(one.on, end.on) >= 600) else return (oil, lasts)
+  added = @known().sum(one => if start.adds_from <= one.on < end.adds_from { @oil(one) } else { 0 })
+  (burned, cold) = (start.oil + added - end.oil, @cold(start.on, end.on))
+  is_faster = (start.is_reading or end.is_reading) and burned * lasts > oil * cold
+  if is_faster { (burned, cold) } else { (oil, lasts) }
 }
 
 pub fn newer(case: Case) -> Forecast {
