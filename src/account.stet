@@ -128,6 +128,20 @@ pub fn Account.add_reading(edit self, date: Date, gallons: Gallons) {
   @readings[day] = min(gallons, @readings.get(day) else gallons)
 }
 
+pub fn Account.without_readings(self) -> Account {
+  claim result.household == @household and identical(result.slips, @slips)
+  claim result.absences == @absences and result.readings.is_empty()
+
+  Account { ..self, readings: Map() }
+}
+
+pub fn Account.was_read_between(self, first: Date, last: Date) -> Bool {
+  opened = @household.opened
+  @readings.any(
+    (day, _) => time.days_between(opened, first) <= day <= time.days_between(opened, last)
+  )
+}
+
 pub fn Account.is_away(self, date: Date) -> Bool {
   @absences.any(absence => absence.first_day <= date <= absence.last_day)
 }

@@ -8,6 +8,7 @@ pub table Circumstance | label: Str {
   partial_fill         | "partial fill"
   late_slip            | "late slip"
   absence              | "absence"
+  reading              | "reading"
 }
 
 // Looks back as far as the last fill but one, since that's what the old version learned most from.
@@ -20,5 +21,6 @@ pub fn recent(account: Account, round: Round) -> List<Circumstance> {
     :partial_fill => slips.any(slip => slip.fill == :partial)
     :late_slip => slips.any(slip => time.days_between(slip.delivered, slip.received) > 1)
     :absence => account.absences.any(away => away.first_day < round.date and away.last_day >= since)
+    :reading => account.was_read_between(since, round.date)
   })
 }

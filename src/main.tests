@@ -50,7 +50,7 @@ test "a long round is looked through beyond its first month" with scenarios {
 
 test "a whole office's review agrees with the plain models" with scenarios {
   with_example(() => {
-    office = offices.draw(each(0..20))
+    office = offices.draw(each(0..20), has_readings: each(false, true))
     for sheet in Sheet.all {
       write_file("example/{sheet.file_name()}", office.sheets.text_of(sheet) else continue)
     }
@@ -141,7 +141,13 @@ test "a readings.csv that's empty or unreadable isn't taken for an absent one" w
 }
 
 // The rows of an office's files. Every day from 2026-12-01 has `cold` degree days.
-data SteadyOffice { cold: Int, homes: List<Text>, deliveries: List<Text>, away: List<Text> = [] }
+data SteadyOffice {
+  cold: Int,
+  homes: List<Text>,
+  deliveries: List<Text>,
+  away: List<Text> = [],
+  gauges: List<Text> = [],
+}
 
 // Replaces the rows of one of the example's files, and keeps its headings.
 fn write_rows(sheet: Sheet, example: [u8], rows: [Text]) {
@@ -156,6 +162,7 @@ fn SteadyOffice.expect_review(self, on: Str, report: Str) {
     write_rows(:weather, weather, days)
     write_rows(:slips, slips, @deliveries)
     write_rows(:absences, absences, @away)
+    if not @gauges.is_empty() { write_rows(:readings, readings, @gauges) }
     expect run_command("review example --on {on}") == CommandResult { stdout: "{report}\n" }
   })
 }
@@ -343,6 +350,72 @@ test "equal deliveries both count if their digits or their dates differ" with sc
       Household    Old gal     K  Dry on      List  New gal     K  Dry on      List  Left waiting  Notes
       H2 Baptiste        0  2.81  2026-12-23  yes        44  5.00  2026-12-28  yes                 partial fill
       H1 Ames           26  3.75  2026-12-25  yes        44  5.00  2026-12-28  yes                 partial fill
+
+      On both delivery lists, and expected to last: none
+      """,
+  )
+}
+
+test "a reading is the level on its morning" with scenarios {
+  // H1's lowest counts, H2's comes before a delivery, H3's after one, and H4's after the round.
+  office = SteadyOffice {
+    cold: 40,
+    homes: [
+      "H1,Ames,250,2026-12-01,250,5", "H2,Baptiste,250,2026-12-01,200,5",
+      "H3,Cyr,250,2026-12-01,100,5", "H4,Dang,250,2026-12-01,100,5",
+    ],
+    deliveries: [
+      "S1,H2,2026-12-09,2026-12-09,50,partial", "S2,H3,2026-12-06,2026-12-11,50,partial",
+    ],
+    gauges: [
+      "H1,2026-12-09,90", "H1,2026-12-09,60", "H1,2026-12-09,75", "H2,2026-12-09,0",
+      "H3,2026-12-09,70", "H4,2026-12-12,200",
+    ],
+  }
+
+  office.expect_review(
+    "2026-12-11",
+    """
+      Round of 2026-12-11, with the next on 2026-12-18
+      Of 4 households, the old version lists 1, the new 4, and both 1.
+
+      Review list, most urgent first: 4
+      Household    Old gal     K  Dry on      List  New gal     K  Dry on      List  Left waiting  Notes
+      H4 Dang           20  5.00  2026-12-13  yes        20  5.00  2026-12-13  yes
+      H2 Baptiste      236  5.70  -           no         34  5.00  2026-12-15  yes   by OLD        partial fill, reading
+      H1 Ames          170  5.00  -           no         44  5.00  2026-12-16  yes   by OLD        reading
+      H3 Cyr           250  6.50  -           no         54  5.00  2026-12-17  yes   by OLD        partial fill, late slip, reading
+
+      On both delivery lists, and expected to last: none
+      """,
+  )
+}
+
+test "a reading can speed the rate up, 600 degree days after a known level" with scenarios {
+  // H2's is a day too soon, H3's would slow the rate, and H4's has just 600 for its days away.
+  office = SteadyOffice {
+    cold: 40,
+    homes: [
+      "H1,Ames,250,2026-12-01,250,5", "H2,Baptiste,250,2026-12-01,250,5",
+      "H3,Cyr,250,2026-12-01,150,5", "H4,Dang,250,2026-12-01,250,5",
+    ],
+    deliveries: ["S1,H4,2026-12-13,2026-12-13,50,partial"],
+    away: ["H4,2026-12-03,2026-12-06"],
+    gauges: ["H1,2026-12-16,100", "H2,2026-12-15,100", "H3,2026-12-16,90", "H4,2026-12-17,100"],
+  }
+
+  office.expect_review(
+    "2026-12-21",
+    """
+      Round of 2026-12-21, with the next on 2026-12-28
+      Of 4 households, the old version lists 1, the new 4, and both 1.
+
+      Review list, most urgent first: 4
+      Household    Old gal     K  Dry on      List  New gal     K  Dry on      List  Left waiting  Notes
+      H3 Cyr             0  5.00  2026-12-21  yes        50  5.00  2026-12-27  yes                 reading
+      H4 Dang          206  7.30  -           no         46  3.00  2026-12-24  yes   by OLD        partial fill, absence, reading
+      H1 Ames           90  5.00  -           no         50  4.00  2026-12-25  yes   by OLD        reading
+      H2 Baptiste       90  5.00  -           no         52  5.00  2026-12-27  yes   by OLD        reading
 
       On both delivery lists, and expected to last: none
       """,

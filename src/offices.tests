@@ -8,12 +8,12 @@ import ./records { Sheets, WeatherRow }
 import ./round { Forecast, Round }
 import ./samples { day }
 
-data Home { id: Text, older: Forecast, newer: Forecast }
+data Home { id: Text, older: Forecast, newer: Forecast, is_unexplained: Bool }
 
 pub type Office { pub sheets: Sheets, pub round: Round, homes: List<Home> }
 
 // The homes open on different days, and the rows of every file are out of order.
-pub fn draw(seed: Int) -> Office {
+pub fn draw(seed: Int, has_readings: Bool) -> Office {
   var rng = random.new(seed)
   shared_facts = Case { ..cases.ordinary(edit rng), lead: 0, today: rng.between(19, 89) }
   var drawn = List.filled_by(40, number => {
@@ -29,6 +29,10 @@ pub fn draw(seed: Int) -> Office {
     )
   })
 
+  if has_readings {
+    drawn = drawn.map(((id, case)) => (id, case.with_readings(edit rng)))
+  }
+
   var weather = List.filled_by(shared_facts.next(), number => {
     mean = 65 - shared_facts.outdoors(number)
     WeatherRow { date: day(number), high: mean + 5, low: mean - 5 }
@@ -38,18 +42,23 @@ pub fn draw(seed: Int) -> Office {
   rng.shuffle(edit drawn)
   rng.shuffle(edit weather)
   rng.shuffle(edit slips)
+  var readings = drawn.flat_map(((id, case)) => case.reading_rows(id))
+  rng.shuffle(edit readings)
   Office {
     sheets: Sheets {
       households: to_csv(drawn.map(((id, case)) => case.household(id))),
       weather: to_csv(weather),
       slips: to_csv(slips),
       absences: to_csv(drawn.flat_map(((id, case)) => case.absence_rows(id))),
+      readings: if has_readings { to_csv(readings) } else { none },
     },
     round: shared_facts.round(),
     homes: drawn.map(((id, case)) => Home {
       id,
       older: model.older(case),
       newer: model.newer(case),
+      is_unexplained: model.newer(case).dry_on is none
+        and model.newer(Case { ..case, readings: [] }).dry_on is not none,
     }),
   }
 }
@@ -61,11 +70,11 @@ fn to_csv<T: csv.Csv>(rows: [T]) -> Text {
   writer.take_text()
 }
 
-// Drops the padding, the headings, the blank lines and the notes, which decide nothing.
+// Drops the padding, the headings, the blank lines and the notes that decide nothing.
 pub fn without_layout(printed: Str) -> List<Text> {
   bare = printed.replace("partial fill", "").replace("late slip", "").replace("absence", "")
   bare.lines()
-    .map(line => line.words().filter(word => word != ",").join(" "))
+    .map(line => line.words().filter(word => word is not "," | "reading" | "reading,").join(" "))
     .filter(line => not line.is_empty() and not line.starts_with("Household"))
 }
 
@@ -74,7 +83,9 @@ pub fn Office.review(self) -> List<Text> {
   newer = @homes.count(home => home.newer.is_listed)
   both = @homes.filter(home => home.older.is_listed and home.newer.is_listed)
   reviewed = @homes
-    .filter(home => home.is_dry() or home.older.is_listed != home.newer.is_listed)
+    .filter(
+      home => home.is_dry() or home.is_unexplained or home.older.is_listed != home.newer.is_listed
+    )
     .sorted_by(
       home => (
         min(home.older.dry_on else @round.next, home.newer.dry_on else @round.next),
@@ -89,7 +100,7 @@ pub fn Office.review(self) -> List<Text> {
   lines += section("Review list, most urgent first", reviewed)
   lines += section(
     "On both delivery lists, and expected to last",
-    both.filter(home => not home.is_dry()),
+    both.filter(home => not home.is_dry() and not home.is_unexplained),
   )
   lines
 }
@@ -107,7 +118,8 @@ fn section(title: Str, homes: [Home]) -> List<Text> {
       else => ""
     }
 
-    lines.push("{home.id} Ames {words_for(home.older)} {words_for(home.newer)}{waiting}")
+    note = if home.is_unexplained { " unexplained oil" } else { "" }
+    lines.push("{home.id} Ames {words_for(home.older)} {words_for(home.newer)}{waiting}{note}")
   }
 
   lines

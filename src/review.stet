@@ -17,6 +17,7 @@ pub data Comparison {
   older: Forecast,
   newer: Forecast,
   circumstances: List<Circumstance>,
+  has_unexplained_oil: Bool = false,  // Only its readings keep the new version from a dry date.
 }
 
 pub fn Comparison.forecast(self, version: Version) -> Forecast {
@@ -31,7 +32,7 @@ pub fn Comparison.is_expected_dry(self) -> Bool {
 }
 
 pub fn Comparison.needs_review(self) -> Bool {
-  @is_expected_dry() or @older.is_listed != @newer.is_listed
+  @is_expected_dry() or @older.is_listed != @newer.is_listed or @has_unexplained_oil
 }
 
 pub fn compare(account: Account, weather: Weather, round: Round) -> Comparison {
@@ -41,11 +42,18 @@ pub fn compare(account: Account, weather: Weather, round: Round) -> Comparison {
     identical(asked, account) and cold == weather and when == round and older == result.older
   }
 
+  // Gauges stick, so a reading mustn't hide a tank that the other records say will be dry.
+  newer = new_version.forecast(account, weather, round)
+  has_unexplained_oil = newer.dry_on is none
+    and not account.readings.is_empty()
+    and new_version.forecast(account.without_readings(), weather, round).dry_on is not none
+
   Comparison {
     household: account.household,
     older: old_version.forecast(account, weather, round),
-    newer: new_version.forecast(account, weather, round),
+    newer,
     circumstances: circumstances.recent(account, round),
+    has_unexplained_oil,
   }
 }
 
@@ -81,6 +89,10 @@ fn Comparison.lasts_until(self, round: Round) -> Date {
 pub fn review_list(comparisons: [Comparison], round: Round) -> List<Comparison> {
   claim every home in comparisons {
     if home.older.dry_on is not none or home.newer.dry_on is not none { result.has(home) }
+  }
+
+  claim every home in comparisons {
+    if home.has_unexplained_oil { result.has(home) }
   }
 
   // Nobody loses or gains a delivery by the change of version without being looked at.

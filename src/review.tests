@@ -28,3 +28,13 @@ test "an account that opens later isn't compared yet" {
   expect compare_all(accounts, steady_cold(), week_from(0)).is_empty()
   expect compare_all(accounts, steady_cold(), week_from(1)).size == 1
 }
+
+test "a stuck gauge doesn't take a household off the review list" {
+  // The old version takes the delivery for a fill.
+  var account = account_with(60, [slip(1, 10, 50, :partial)])
+  for on in [11, 12] { account.add_reading(day(on), 150) }
+  [home] = review_list(compare_all([account], steady_cold(), week_from(12)), week_from(12))
+    else panic("it should be reviewed")
+  expect home.has_unexplained_oil and not home.is_expected_dry()
+  expect not home.older.is_listed and not home.newer.is_listed
+}

@@ -82,5 +82,7 @@ pub fn passed_over_by(home: Comparison) -> Text {
 }
 
 pub fn notes(home: Comparison) -> Text {
-  home.circumstances.map(circumstance => circumstance.label).join(", ")
+  var labels = home.circumstances.map(circumstance => circumstance.label)
+  if home.has_unexplained_oil { labels.push("unexplained oil") }
+  labels.join(", ")
 }
