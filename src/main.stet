@@ -9,6 +9,7 @@ import ./replay
 import ./replay_report
 import ./review
 import ./review_report
+import ./ringing
 import ./round { Round }
 import ./winter
 
@@ -28,6 +29,7 @@ type HouseholdCount = Int where 1 <= it <= 1_000_000
 data Review {
   on: Date,     // the day of this round
   next: Date?,  // the day of the next round, if it isn't a week later
+  ring: Bool,   // end with the households to ring for a gauge reading
 }
 
 Command is cli.Cli
@@ -63,8 +65,13 @@ fn run_review(folder: Path, options: Review) -> Text {
   }
 
   claim if succeeds {
-    any review.compare_all(accounts, _, round) returned comparisons {
-      result == review_report.text(accounts, comparisons, round)
+    any review.compare_all(accounts, weather, round) returned comparisons {
+      lists = review_report.text(accounts, comparisons, round)
+      if options.ring {
+        result == lists + review_report.ring_section(ringing.calls(accounts, weather, round))
+      } else {
+        result == lists
+      }
     }
   }
 
@@ -81,11 +88,17 @@ fn run_review(folder: Path, options: Review) -> Text {
   })
 
   office.check_weather(round)
-  review_report.text(
+  var report = review_report.text(
     office.accounts,
     review.compare_all(office.accounts, office.weather, round),
     round,
   )
+
+  if options.ring {
+    report += review_report.ring_section(ringing.calls(office.accounts, office.weather, round))
+  }
+
+  report
 }
 
 fn run(command: Command) -> Text {

@@ -55,9 +55,12 @@ test "a whole office's review agrees with the plain models" with scenarios {
       write_file("example/{sheet.file_name()}", office.sheets.text_of(sheet) else continue)
     }
 
-    ran = run_command("review example --on {office.round.date} --next {office.round.next}")
+    command = "review example --on {office.round.date} --next {office.round.next}"
+    ran = run_command(command)
     expect ran.exit_code == 0 and ran.stderr == ""
     expect offices.without_layout(ran.stdout) == office.review()
+    expect offices.without_layout(run_command("{command} --ring").stdout)
+      == office.review() + office.calls()
   })
 }
 
@@ -418,6 +421,144 @@ test "a reading can speed the rate up, 600 degree days after a known level" with
       H2 Baptiste       90  5.00  -           no         52  5.00  2026-12-27  yes   by OLD        reading
 
       On both delivery lists, and expected to last: none
+      """,
+  )
+}
+
+test "a run-out keeps a span from slowing the rate" with scenarios {
+  // H2 had a tenth of a gallon left.
+  office = SteadyOffice {
+    cold: 40,
+    homes: ["H1,Ames,250,2026-12-01,100,5", "H2,Baptiste,250,2026-12-01,100,5"],
+    deliveries: [
+      "S1,H1,2026-12-23,2026-12-23,150,partial", "S2,H1,2027-01-10,2027-01-10,200,full",
+      "S3,H2,2026-12-23,2026-12-23,150,partial", "S4,H2,2027-01-10,2027-01-10,200,full",
+    ],
+    gauges: ["H1,2026-12-21,0", "H2,2026-12-21,0.1"],
+  }
+
+  office.expect_review(
+    "2027-02-09 --ring",
+    """
+      Round of 2027-02-09, with the next on 2027-02-16
+      Of 2 households, the old version lists 2, the new 1, and both 1.
+
+      Review list, most urgent first: 2
+      Household    Old gal     K  Dry on      List  New gal     K  Dry on      List  Left waiting  Notes
+      H1 Ames            0  4.52  2027-02-09  yes        10  5.00  2027-02-10  yes                 partial fill, reading
+      H2 Baptiste        0  4.52  2027-02-09  yes        97  7.99  -           no    by NEW        partial fill, reading
+
+      On both delivery lists, and expected to last: none
+
+      Ring for a reading: 1
+      Household    New gal  Last known
+      H2 Baptiste       97  2027-01-10
+      """,
+  )
+}
+
+test "unexplained oil is reviewed, though nobody lists it" with scenarios {
+  // H2 would just last without its reading.
+  office = SteadyOffice {
+    cold: 40,
+    homes: [
+      "H1,Ames,250,2026-12-01,110,5", "H2,Baptiste,250,2026-12-01,120,5",
+      "H3,Cyr,250,2026-12-01,110,5",
+    ],
+    deliveries: [
+      "S1,H1,2026-12-11,2026-12-11,100,partial", "S2,H2,2026-12-11,2026-12-11,100,partial",
+      "S3,H3,2026-12-11,2026-12-11,100,partial",
+    ],
+    gauges: ["H1,2026-12-21,200", "H2,2026-12-21,200", "H3,2026-12-21,250"],
+  }
+
+  office.expect_review(
+    "2026-12-21 --ring",
+    """
+      Round of 2026-12-21, with the next on 2026-12-28
+      Of 3 households, the old version lists 0, the new 0, and both 0.
+
+      Review list, most urgent first: 2
+      Household  Old gal     K  Dry on  List  New gal     K  Dry on  List  Left waiting  Notes
+      H1 Ames        161  4.50  -       no        200  5.00  -       no                  partial fill, reading, unexplained oil
+      H3 Cyr         161  4.50  -       no        250  5.00  -       no                  partial fill, reading, unexplained oil
+
+      On both delivery lists, and expected to last: none
+
+      Ring for a reading: none
+      """,
+  )
+}
+
+test "those within half their burn of running dry are rung, lowest first" with scenarios {
+  // H2 has a tenth of a gallon too much, H4 is listed, and H3 ties with H5.
+  office = SteadyOffice {
+    cold: 40,
+    homes: [
+      "H1,Ames,250,2026-12-01,204,5", "H2,Baptiste,250,2026-12-01,204.1,5",
+      "H3,Cyr,250,2026-12-01,190,5", "H4,Dang,250,2026-12-01,181.3,5",
+      "H5,Eaton,250,2026-12-01,190,5", "H6,Farah,250,2026-12-13,100,5",
+    ],
+    deliveries: [],
+  }
+
+  office.expect_review(
+    "2026-12-11 --ring",
+    """
+      Round of 2026-12-11, with the next on 2026-12-18
+      Of 5 households, the old version lists 0, the new 1, and both 0.
+
+      Review list, most urgent first: 1
+      Household  Old gal     K  Dry on  List  New gal     K  Dry on  List  Left waiting  Notes
+      H4 Dang        101  5.00  -       no        101  5.00  -       yes
+
+      On both delivery lists, and expected to last: none
+
+      Not yet open
+      H6 Farah  opens 2026-12-13
+
+      Ring for a reading: 3
+      Household  New gal  Last known
+      H3 Cyr         110  2026-12-01
+      H5 Eaton       110  2026-12-01
+      H1 Ames        124  2026-12-01
+      """,
+  )
+}
+
+test "a reading is a known level for the reserve, for top-ups and for ringing" with scenarios {
+  // H1 just keeps its reserve, H3 was read today, and H5's delivery is a top-up.
+  office = SteadyOffice {
+    cold: 40,
+    homes: [
+      "H1,Ames,250,2026-12-01,250,4", "H2,Baptiste,250,2026-12-01,250,4",
+      "H3,Cyr,250,2026-12-01,250,2.5", "H4,Dang,250,2026-12-01,250,2.5",
+      "H5,Eaton,250,2026-12-01,150,4",
+    ],
+    deliveries: ["S1,H5,2026-12-10,2026-12-10,40,partial"],
+    gauges: [
+      "H1,2026-12-11,106", "H2,2026-12-11,105", "H3,2026-12-11,160", "H4,2026-12-10,176",
+      "H5,2026-12-09,230",
+    ],
+  }
+
+  office.expect_review(
+    "2026-12-11 --ring",
+    """
+      Round of 2026-12-11, with the next on 2026-12-18
+      Of 5 households, the old version lists 0, the new 1, and both 0.
+
+      Review list, most urgent first: 3
+      Household    Old gal     K  Dry on      List  New gal     K  Dry on  List  Left waiting  Notes
+      H3 Cyr            90  2.50  2026-12-16  no        160  2.50  -       no    by BOTH       reading, unexplained oil
+      H4 Dang           90  2.50  2026-12-16  no        160  2.50  -       no    by BOTH       reading, unexplained oil
+      H2 Baptiste      150  4.00  -           no        105  4.00  -       yes                 reading
+
+      On both delivery lists, and expected to last: none
+
+      Ring for a reading: 1
+      Household  New gal  Last known
+      H4 Dang        160  2026-12-10
       """,
   )
 }

@@ -1,10 +1,12 @@
 // Checks each version's whole forecast against a plain one, which is written from the rules in
 // NOTES.md and legacy/oilcast.h, and calls none of the code.
 import random
+import time { Date }
 import ./account { Gallons, KFactor }
 import ./cases { Case, Delivery }
 import ./new_version
 import ./old_version
+import ./ringing
 import ./round { Forecast }
 
 fn Case.known(self) -> List<Delivery> { @deliveries.filter(one => one.arrival() <= @today) }
@@ -82,7 +84,11 @@ fn Case.rate(self) -> (Int, Int) {
   if is_faster { (burned, cold) } else { (oil, lasts) }
 }
 
-pub fn newer(case: Case) -> Forecast {
+pub data Outlook { forecast: Forecast, next_level: Int, last_known: Date, is_rung: Bool }
+
+pub fn newer(case: Case) -> Forecast { outlook(case).forecast }
+
+pub fn outlook(case: Case) -> Outlook {
   (oil, lasts) = case.rate()
   capacity = case.capacity
   var level = case.opening(), level_today = 0
@@ -102,14 +108,18 @@ pub fn newer(case: Case) -> Forecast {
     if level == 0 and number >= case.today and dry_on is none { dry_on = number }
   }
 
-  unsure = (case.cold(case.known_on(case.next()), case.next()) * oil).ceil_div(lasts)
+  known_on = case.known_on(case.next())
+  unsure = (case.cold(known_on, case.next()) * oil).ceil_div(lasts)
   reserve = capacity.ceil_div(10) + min((unsure * 15).ceil_div(100), capacity.ceil_div(4))
-  Forecast {
+  forecast = Forecast {
     gallons: Gallons.units(level_today),
     k_factor: KFactor.units((2000 * lasts + oil) / (2 * oil)),
     dry_on: dry_on.map(number => case.date(number)),
     is_listed: level < reserve,
   }
+
+  is_rung = level >= reserve and known_on < case.today and level <= unsure / 2
+  Outlook { forecast, next_level: level, last_known: case.date(known_on), is_rung }
 }
 
 // Lives through the days as the office did, and posts each slip on the morning that it arrives.
@@ -148,6 +158,13 @@ fn check(case: Case) {
   (account, weather, round) = (case.account(), case.weather(), case.round())
   expect new_version.forecast(account, weather, round) == newer(case)
   expect old_version.forecast(account, weather, round) == older(case)
+
+  (call, expected) = (ringing.call_for(account, weather, round), outlook(case))
+  expect (call is not none) == expected.is_rung
+  if call is some(made) {
+    expect made.gallons == expected.forecast.gallons and made.last_known == expected.last_known
+    expect made.at_next_round.units == expected.next_level
+  }
 }
 
 test "each forecast agrees with its plain model" (case: Case) {

@@ -7,13 +7,19 @@ import ./round { Forecast, Round }
 import ./tank
 import ./weather { Weather }
 
+// Day 0 is the opening.
+pub fn last_known_day(days: [Day]) -> Size {
+  days.find_last_where(day => day.has_known_level()) else 0
+}
+
 // The degree days since the level was last known, by the end of these days.
 fn estimate_age(days: [Day]) -> Size {
   claim result == tank.cold_since_known(days)
 
-  known_at = days.find_last_where(day => day.has_known_level()) else 0
-  days[known_at..].sum(day => day.cold)
+  days[last_known_day(days)..].sum(day => day.cold)
 }
+
+pub fn burn_since_known(days: [Day], rate: Rate) -> Gallons { rate.burn(estimate_age(days)) }
 
 // The oil that should still be in the tank at the next round. It's a tenth of the tank, and more as
 // the estimate ages: 15% of what's been burned since the level was last known, up to a quarter
@@ -21,7 +27,7 @@ fn estimate_age(days: [Day]) -> Size {
 fn reserve(capacity: Volume, days: [Day], rate: Rate) -> Gallons {
   claim result > 0
 
-  burned = rate.burn(estimate_age(days))
+  burned = burn_since_known(days, rate)
   capacity.div(10, :up) + min((burned * 15).div(100, :up), capacity.div(4, :up))
 }
 

@@ -3,14 +3,19 @@
 import csv
 import random
 import ./cases { Case }
-import ./model
+import ./model { Outlook }
 import ./records { Sheets, WeatherRow }
 import ./round { Forecast, Round }
 import ./samples { day }
 
 data Home { id: Text, older: Forecast, newer: Forecast, is_unexplained: Bool }
 
-pub type Office { pub sheets: Sheets, pub round: Round, homes: List<Home> }
+pub type Office {
+  pub sheets: Sheets,
+  pub round: Round,
+  homes: List<Home>,
+  outlooks: List<(Text, Outlook)>,
+}
 
 // The homes open on different days, and the rows of every file are out of order.
 pub fn draw(seed: Int, has_readings: Bool) -> Office {
@@ -60,6 +65,7 @@ pub fn draw(seed: Int, has_readings: Bool) -> Office {
       is_unexplained: model.newer(case).dry_on is none
         and model.newer(Case { ..case, readings: [] }).dry_on is not none,
     }),
+    outlooks: drawn.map(((id, case)) => (id, model.outlook(case))),
   }
 }
 
@@ -102,6 +108,17 @@ pub fn Office.review(self) -> List<Text> {
     "On both delivery lists, and expected to last",
     both.filter(home => not home.is_dry() and not home.is_unexplained),
   )
+  lines
+}
+
+pub fn Office.calls(self) -> List<Text> {
+  rung = @outlooks.filter(((_, one)) => one.is_rung).sorted_by(((_, one)) => one.next_level)
+  if rung.is_empty() { return ["Ring for a reading: none"] }
+  var lines: List<Text> = ["Ring for a reading: {rung.size}"]
+  for (id, one) in rung {
+    lines.push("{id} Ames {one.forecast.gallons.units / 10} {one.last_known}")
+  }
+
   lines
 }
 

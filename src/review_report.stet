@@ -2,6 +2,7 @@
 import unicode { Align }
 import ./account { Account }
 import ./review { Comparison, Version }
+import ./ringing { Call }
 import ./round { Forecast, Round }
 
 const review_title = "Review list, most urgent first"
@@ -40,6 +41,16 @@ fn section(title: Str, homes: [Comparison]) -> Text {
 
   if homes.is_empty() { return "\n{title}: none\n" }
   "\n{title}: {homes.size}\n" + unicode.format_table(table_rows(homes), alignments)
+}
+
+pub fn ring_section(calls: [Call]) -> Text {
+  if calls.is_empty() { return "\nRing for a reading: none\n" }
+  var rows: List<List<Text>> = [["Household", "New gal", "Last known"]]
+  for call in calls {
+    rows.push([call.household.label(), "{call.gallons.to_int(:down)}", "{call.last_known}"])
+  }
+
+  "\nRing for a reading: {calls.size}\n" + unicode.format_table(rows, [:left, :right])
 }
 
 fn table_rows(homes: [Comparison]) -> List<List<Text>> {
