@@ -15,7 +15,7 @@ import ./winter
 
 // Compares whom the old and the new heating oil forecasters would put on the delivery list.
 type Command =
-  | replay(Invention)  // run an invented winter through both, and show who is left waiting
+  | replay(Invention, Replay)  // run an invented winter through both, and show who is left waiting
   | invent(folder: cli.File, Invention)  // save an invented winter's records in a new folder
   | review(folder: cli.File, Review)  // compare their lists for one round, from a folder of records
 
@@ -25,6 +25,10 @@ data Invention {
 }
 
 type HouseholdCount = Int where 1 <= it <= 1_000_000
+
+data Replay {
+  ring: Bool,  // ring households for gauge readings before each round
+}
 
 data Review {
   on: Date,     // the day of this round
@@ -107,8 +111,12 @@ fn run(command: Command) -> Text {
   }
 
   match command {
-    :replay(options) =>
-      replay_report.text(replay.run(winter.invent(options.seed, options.households)))
+    :replay(options, Replay { ring }) => {
+      outcomes = replay.run(winter.invent(options.seed, options.households), is_ringing: ring)
+      var report = replay_report.text(outcomes)
+      if ring { report += replay_report.calls_made(outcomes) }
+      report
+    }
     :invent(folder, options) => {
       save_sheets(folder.path(), winter.invent(options.seed, options.households).sheets) catch e {
         fail Unsaved { message: "can't make {folder}: {e}" }

@@ -1,5 +1,5 @@
 // These tests run the real main, and the real C, on a simulated machine.
-import server/scenarios { CommandResult, run_command, write_file }
+import server/scenarios { CommandResult, read_file, run_command, write_file }
 import ./offices
 import ./samples { day }
 
@@ -10,6 +10,7 @@ const absences: [u8] = embed "../example/absences.csv"
 const readings: [u8] = "household,date,gallons\n"
 const expected_review: [u8] = embed "../test/review.out"
 const expected_replay: [u8] = embed "../test/replay.out"
+const expected_ringing: [u8] = embed "../test/replay-ring.out"
 const readme: [u8] = embed "../README.md"
 
 fn with_example(scene: fn()) {
@@ -566,6 +567,7 @@ test "a reading is a known level for the reserve, for top-ups and for ringing" w
 test "a winter is replayed" with scenarios {
   with_example(() => {
     expect run_command("replay") == CommandResult { stdout: expected_replay.utf8_lossy() }
+    expect run_command("replay --ring") == CommandResult { stdout: expected_ringing.utf8_lossy() }
     expect run_command("replay --households 0").exit_code == 2
   })
 }
@@ -579,6 +581,8 @@ test "README.md quotes what the program prints" {
 test "invented records can be reviewed, and never replace real ones" with scenarios {
   with_example(() => {
     expect run_command("invent winter --households 5") == CommandResult {}
+    expect read_file("winter/readings.csv") is none
+    expect run_command("invent other --ring") == refused(2, "unknown option --ring (see --help)")
     expect run_command("review winter --on 2027-01-25").stdout.contains("Of 5 households")
     expect run_command("invent example") == refused(3, "can't make example: it already exists")
     expect run_command("review example --on 2027-01-11").stdout == expected_review.utf8_lossy()

@@ -1,8 +1,9 @@
 // Runs every round of an invented winter through both versions, and judges their lists by the real
 // tanks.
 import time { Date }
-import ./records
+import ./records { Records }
 import ./review { Comparison, Version }
+import ./ringing
 import ./round { Round }
 import ./winter { Winter }
 
@@ -20,18 +21,35 @@ pub data Outcome {
   listed_by_newer: Size,
   reviewed: Size,
   needs: List<Need>,
+  calls: Size = 0,
 }
 
 pub fn Outcome.left_waiting_by(self, version: Version) -> Size {
   @needs.count(need => need.is_left_waiting_by(version))
 }
 
-pub fn run(invented: Winter) -> List<Outcome> {
-  office = records.parse(invented.sheets) catch _ {
+// Takes a reading from each household to ring, and returns how many there were.
+fn make_calls(edit office: Records, invented: Winter, round: Round) -> Size {
+  var calls = 0
+  for edit account in office.accounts {
+    if ringing.call_for(account, office.weather, round) is none { continue }
+    account.add_reading(round.date, invented.gauge(account.household, round.date)) catch _ {
+      panic("a gauge shows no more than its tank, and nobody is rung on the day that they open")
+    }
+
+    calls += 1
+  }
+
+  calls
+}
+
+pub fn run(invented: Winter, is_ringing: Bool = false) -> List<Outcome> {
+  var office = records.parse(invented.sheets) catch _ {
     panic("an invented winter's records are valid")
   }
 
   winter.rounds().map(round => {
+    calls = if is_ringing { make_calls(edit office, invented, round) } else { 0 }
     comparisons = review.compare_all(office.accounts, office.weather, round)
     Outcome {
       round,
@@ -43,6 +61,7 @@ pub fn run(invented: Winter) -> List<Outcome> {
         home,
         dry_on: try invented.dry_on(home.household.id, round),
       }),
+      calls,
     }
   })
 }

@@ -11,11 +11,22 @@ test "the new version leaves far fewer waiting" {
 
 test "each round's counts are those of asking both versions about one household at a time" {
   invented = winter.invent(each(1, 2, 3), 24)
-  office = records.parse(invented.sheets)
-  outcomes = run(invented)
+  is_ringing = each(false, true)
+  var office = records.parse(invented.sheets), readings = "household,date,gallons\n"
+  outcomes = run(invented, is_ringing)
   expect outcomes.map(outcome => outcome.round) == winter.rounds()
   for outcome in outcomes {
     round = outcome.round
+
+    // This does as an office would, and types each answer into readings.csv.
+    calls = ringing.calls(office.accounts, office.weather, round).filter(_ => is_ringing)
+    for call in calls {
+      readings += "{call.household.id},{round.date},{invented.gauge(call.household, round.date)}\n"
+    }
+
+    office = records.parse(records.Sheets { ..invented.sheets, readings })
+    expect outcome.calls == calls.size
+
     var older_lists = 0, newer_lists = 0, reviewed = 0, older_misses = 0, newer_misses = 0
     var needs = List<(Id, Date)>()
     for account in office.accounts {
@@ -25,6 +36,8 @@ test "each round's counts are those of asking both versions about one household 
       if newer.is_listed { newer_lists += 1 }
       if older.dry_on is not none
           or newer.dry_on is not none
+          or new_version.forecast(account.without_readings(), office.weather, round).dry_on
+            is not none
           or older.is_listed != newer.is_listed {
         reviewed += 1
       }

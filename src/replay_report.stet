@@ -8,6 +8,10 @@ pub fn text(outcomes: [Outcome]) -> Text {
   "{rounds(outcomes)}\n{left_waiting(outcomes)}\n{summary(outcomes)}"
 }
 
+pub fn calls_made(outcomes: [Outcome]) -> Text {
+  "The office made {outcomes.sum(outcome => outcome.calls).with_noun("call", "calls")}.\n"
+}
+
 fn rounds(outcomes: [Outcome]) -> Text {
   var rows: List<List<Text>> = [
     [

@@ -38,3 +38,10 @@ test "each version's counts go in its own column" {
     "The new version missed 0, with 8 on its lists in all.",
   ]
 }
+
+test "the calls of all the rounds are added up" {
+  outcomes = [0, 1, 1203].map(calls => Outcome { ..outcome_where(true, true), calls })
+  expect calls_made(outcomes[..1]) == "The office made 0 calls.\n"
+  expect calls_made(outcomes[..2]) == "The office made 1 call.\n"
+  expect calls_made(outcomes) == "The office made 1,204 calls.\n"
+}

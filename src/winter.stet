@@ -31,6 +31,15 @@ pub fn Winter.dry_on(self, household: Str, round: Round) -> Date? {
   round.first_day_where(elapsed => days[..elapsed + 1].sum(day => day.wanted) >= days[0].gallons)
 }
 
+// What the household would read out that morning: its true level, to the nearest eighth of the
+// tank.
+pub fn Winter.gauge(self, household: Household, date: Date) -> Gallons {
+  level = @tanks[household.id][time.days_between(first_day, date)].gallons
+  capacity = household.tank_gallons
+  eighths = (16 * level.units + capacity.units) / (2 * capacity.units)
+  (capacity * eighths).div(8, :down)
+}
+
 pub fn invent(seed: Int, household_count: Size) -> Winter {
   var rng = random.new(seed)
   weather = invent_weather(edit rng)

@@ -52,3 +52,23 @@ test "whether a tank would run dry takes no account of the week's deliveries" {
   winter.tanks["H01"][0].gallons = 42.1
   expect winter.dry_on("H01", rounds()[0]) is none
 }
+
+test "a gauge shows the nearest eighth, with halves up, and then down to a tenth of a gallon" {
+  var winter = invent(1, 1)
+  household = Household { ..records.parse(winter.sheets).accounts[0].household, opening_gallons: 0 }
+  shown: List<(Gallons, Gallons, Gallons)> = [
+    (250, 0, 0),
+    (250, 15.6, 0),
+    (250, 15.7, 31.2),
+    (250, 234.3, 218.7),
+    (250, 234.4, 250),
+    (250, 250, 250),
+    (160, 9.9, 0),
+    (160, 10, 20),
+    (160, 50, 60),
+  ]
+  for (tank_gallons, level, reading) in shown {
+    winter.tanks["H01"][7].gallons = level
+    expect winter.gauge(Household { ..household, tank_gallons }, date_of(7)) == reading
+  }
+}

@@ -7,6 +7,8 @@ project=$(dirname "$0")/..
 diff "$project/test/review.out" review
 "$PROGRAM" replay > replay
 diff "$project/test/replay.out" replay
+"$PROGRAM" replay --ring > replay
+diff "$project/test/replay-ring.out" replay
 
 # A large office's saved winter gives the same review list as its replay does.
 "$PROGRAM" invent winter --households 20000
