@@ -62,7 +62,7 @@ pub fn write(account: Account, weather: Weather, round: Round) -> List<Day> {
   claim result[time.days_between(account.household.opened, round.date)..].sum(day => day.cold)
     == weather.total_at(round.next, 0) - weather.total_at(round.date, 0)
   claim every at in time.days_between(account.household.opened, round.date) + 1..result.size {
-    result[at].delivered == 0 and not result[at].is_filled
+    result[at].delivered == 0 and not result[at].has_known_level()
   }
 
   // No oil is lost, and none is made up.
@@ -73,6 +73,10 @@ pub fn write(account: Account, weather: Weather, round: Round) -> List<Day> {
   var days = days_without_deliveries(account, weather, round)
   today = time.days_between(account.household.opened, round.date)
   for at, gallons in account.readings {
+    invariant every number, day in days {
+      day.reading == if _rest.has(number) { none } else { reading_on(account, round, number) }
+    }
+
     if at <= today { days[at].reading = gallons }
   }
 

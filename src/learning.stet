@@ -1,4 +1,6 @@
 // How the new version learns a home's burn rate.
+part proofs/learning
+
 import ./account { Gallons, Household, KFactor }
 import ./diary { Day }
 
@@ -96,13 +98,25 @@ spec fn is_mark_of(mark: Mark, household: Household, days: [Day]) -> Bool {
     and mark.large_fills == large_fills_through(household, days, mark.day)
 }
 
+spec fn are_marks(known: [Mark], household: Household, days: [Day]) -> Bool {
+  known.first() == opening
+    and (every number in 1..known.size { is_mark_of(known[number], household, days) })
+    and (every later in 1..known.size {
+      every number in 1..later { known[number].day < known[later].day }
+    })
+    and every at, day in days {
+      if day.has_known_level() {
+        any number in 1..known.size { known[number].day == at }
+      }
+    }
+}
+
 // The level is only known at the opening, after a fill and at a reading. A partial delivery makes
 // no mark, but its oil counts as burned by the time of the next one. A day with a reading and a
 // fill has just the fill's mark, since that's the later.
 fn marks(household: Household, days: [Day]) -> List<Mark> {
   claim result.size == 1 + days.count(day => day.has_known_level())
-  claim result[0] == opening
-  claim every number in 1..result.size { is_mark_of(result[number], household, days) }
+  claim are_marks(result, household, days)
 
   var found: List<Mark> = [opening]
   var cold = 0, supplied = household.opening_gallons, large_fills = 0
@@ -112,6 +126,15 @@ fn marks(household: Household, days: [Day]) -> List<Mark> {
       == household.opening_gallons.units + days[..done].sum(seen => seen.delivered.units)
 
     invariant large_fills == days[..done].count(seen => shows_nearly_empty(seen, household))
+    invariant every number in 1..found.size {
+      found[number].day < done and is_mark_of(found[number], household, days)
+    }
+
+    invariant every at in 0..done {
+      if days[at].has_known_level() {
+        any number in 1..found.size { found[number].day == at }
+      }
+    }
 
     if day.is_filled {
       if day.delivered * 10 >= household.tank_gallons * 9 { large_fills += 1 }
@@ -146,18 +169,22 @@ proof fn compare_with_starting_burn(household: Household, cold: Int) {
   }
 }
 
+pub spec fn Rate.is_slower_than(self, other: Rate) -> Bool {
+  @gallons.units * other.degree_days < other.gallons.units * @degree_days
+}
+
 spec fn Rate.is_slower_than_start(self, household: Household) -> Bool {
   @gallons.units * household.k_factor.units < 1000 * @degree_days
 }
 
 // Whether this is the rate to learn from `burned` tenths of a gallon in `cold` degree days,
-// which had so many fills of a nearly empty tank.
+// during which the tank may have stood dry.
 spec fn Rate.is_learned_from(
   self,
   household: Household,
   burned: Int,
   cold: Int,
-  large_fills: Int,
+  was_emptied: Bool,
 ) -> Bool {
   degree_days = max(cold, 300)
   tenths = max(
@@ -165,35 +192,100 @@ spec fn Rate.is_learned_from(
     starting_burn(household, degree_days).ceil_div(2),
   )
 
-  if (cold < 1500 or large_fills > 0) and tenths * household.k_factor.units < 1000 * degree_days {
+  if (cold < 1500 or was_emptied) and tenths * household.k_factor.units < 1000 * degree_days {
     @gallons == 100 and @degree_days == household.k_factor.units
   } else {
     @gallons.units == tenths and @degree_days == degree_days
   }
 }
 
+spec fn is_fill_long_before(days: [Day], at: Int, last: Int) -> Bool {
+  days.get(at)?.is_filled == true and cold_before(days, last) - cold_before(days, at) >= 1500
+}
+
+// Here and below, day -1 is the opening.
+spec fn span_start(days: [Day], last: Int) -> Int {
+  claim result == -1 or is_fill_long_before(days, result, last)
+  claim every at in result + 1..days.size { not is_fill_long_before(days, at, last) }
+
+  range_list(0, days.size).find_last_where(at => is_fill_long_before(days, at, last)) else -1
+}
+
+spec fn may_have_stood_dry(household: Household, days: [Day], first: Int, last: Int) -> Bool {
+  large_fills_through(household, days, last) > large_fills_through(household, days, first)
+    or any at, day in days { max(first, 0) < at <= last and day.reading == 0 }
+}
+
+spec fn burned_in_span(household: Household, days: [Day], first: Int, last: Int) -> Int {
+  burned_before_known(household, days, last) - burned_before_known(household, days, first)
+}
+
+// The span ends at the last fill, and begins at the opening or another fill, never at a partial
+// delivery or a reading. All the oil delivered within it counts as burned, and none from after it.
+spec fn Rate.is_from_fills(self, household: Household, days: [Day]) -> Bool {
+  last = days.find_last_where(day => day.is_filled)
+    else return @gallons == 100 and @degree_days == household.k_factor.units
+  first = span_start(days, last)
+  @is_learned_from(
+    household,
+    burned_in_span(household, days, first, last),
+    cold_before(days, last) - cold_before(days, first),
+    may_have_stood_dry(household, days, first, last),
+  )
+}
+
 fn rate_from_fills(household: Household, days: [Day], known: [Mark]) -> Rate {
+  proved require are_marks(known, household, days)
+
+  claim result.is_from_fills(household, days)
+
+  start = starting_rate(household)
+  latest = known[1..].last_where(mark => not mark.is_reading) else return start
+  earlier = known.last_where(mark => not mark.is_reading and latest.cold - mark.cold >= memory)
+    else known[0]
+  cold = latest.cold - earlier.cold
+
+  // A few mild days say little, so the starting rate makes up the evidence that's missing.
+  degree_days = max(cold, least_evidence)
+  gallons = latest.burned - earlier.burned + start.burn(degree_days - cold)
+
+  at_starting_rate = start.burn(degree_days)
+  proof compare_with_starting_burn(household, degree_days)
+
+  // A gauge that read low looks like thrift over a short span, and a tank that stood dry over any.
+  ran_out = days[earlier.day + 1..latest.day + 1].any(day => day.reading == 0)
+  is_doubtful = cold < memory or latest.large_fills > earlier.large_fills or ran_out
+
+  spec first = span_start(days, latest.day)
+  prove days.find_last_where(day => day.is_filled) == latest.day
+  prove if first == -1 {
+    earlier == opening
+  } else {
+    earlier.day == first and is_mark_of(earlier, household, days)
+  }
+
+  prove burned_in_span(household, days, first, latest.day)
+    == latest.burned.units - earlier.burned.units
+  prove cold == cold_before(days, latest.day) - cold_before(days, first)
+  prove is_doubtful == (cold < 1500 or may_have_stood_dry(household, days, first, latest.day))
+
+  if is_doubtful and gallons < at_starting_rate { return start }
+
+  // A home that seems to burn next to nothing has more likely been empty, or out of oil.
+  Rate { gallons: max(gallons, at_starting_rate.div(2, :up)), degree_days }
+}
+
+pub fn learn(household: Household, days: [Day]) -> Rate {
   // Partial deliveries alone teach nothing.
-  claim if days.all(day => not day.is_filled) {
+  claim if days.all(day => not day.has_known_level()) {
     result.gallons == 100 and result.degree_days == household.k_factor.units
   }
 
-  // The span ends at the last fill, and begins at the opening or another fill, never at a partial
-  // delivery. All the oil delivered within it counts as burned, and none from after it.
-  claim if days.find_last_where(day => day.is_filled) is some(last) {
-    burned = burned_before_fill(household, days, last)
-    span = cold_before(days, last)
-    large_fills = large_fills_through(household, days, last)
-    result.is_learned_from(household, burned, span, large_fills) or any first, day in days {
-      day.is_filled
-        and span - cold_before(days, first) >= 1500
-        and result.is_learned_from(
-          household,
-          burned - burned_before_fill(household, days, first),
-          span - cold_before(days, first),
-          large_fills - large_fills_through(household, days, first),
-        )
-    }
+  // Only a reading can replace the rate from the fills, and never with a slower one.
+  claim {
+    first = rate_from_fills(household, days, marks(household, days))
+    result == first
+      or (days.any(day => day.reading is not none) and not result.is_slower_than(first))
   }
 
   // No records can make a home seem to burn less than half of what was first thought.
@@ -213,40 +305,9 @@ fn rate_from_fills(household: Household, days: [Day], known: [Mark]) -> Rate {
     }
   }
 
-  start = starting_rate(household)
-  latest = known[1..].last_where(mark => not mark.is_reading) else return start
-  earlier = known.last_where(mark => not mark.is_reading and latest.cold - mark.cold >= memory)
-    else known[0]
-  cold = latest.cold - earlier.cold
-
-  // A few mild days say little, so the starting rate makes up the evidence that's missing.
-  degree_days = max(cold, least_evidence)
-  gallons = latest.burned - earlier.burned + start.burn(degree_days - cold)
-
-  at_starting_rate = start.burn(degree_days)
-  proof compare_with_starting_burn(household, degree_days)
-
-  // A gauge that read low looks like thrift over a short span, and a tank that stood dry over any.
-  ran_out = days[earlier.day + 1..latest.day + 1].any(day => day.reading == 0)
-  is_doubtful = cold < memory or latest.large_fills > earlier.large_fills or ran_out
-  if is_doubtful and gallons < at_starting_rate { return start }
-
-  spec last = days.find_last_where(day => day.is_filled) else 0
-  prove every at, day in days {
-    if shows_nearly_empty(day, household) and not is_doubtful {
-      cold_before(days, last) - cold_before(days, at) >= 1500
-    }
-  } by {
-    span_counts_large_fill(household, days, at, last)
-  }
-
-  // A home that seems to burn next to nothing has more likely been empty, or out of oil.
-  Rate { gallons: max(gallons, at_starting_rate.div(2, :up)), degree_days }
-}
-
-pub fn learn(household: Household, days: [Day]) -> Rate {
   known = marks(household, days)
   from_fills = rate_from_fills(household, days, known)
+  proof from_fills.is_cautious(household, days)
   latest = known[known.size - 1]
   earlier =
     known.last_where(mark => latest.cold - mark.cold >= least_for_gauge) else return from_fills
@@ -254,5 +315,9 @@ pub fn learn(household: Household, days: [Day]) -> Rate {
 
   // Gauges stick, so a reading can only speed the rate up.
   (gallons, degree_days) = (latest.burned - earlier.burned, latest.cold - earlier.cold)
-  if gallons < from_fills.burn(degree_days) { from_fills } else { Rate { gallons, degree_days } }
+  if gallons < from_fills.burn(degree_days) { return from_fills }
+
+  from_gauge = Rate { gallons, degree_days }
+  proof from_gauge.stays_ahead_of_start(from_fills, household)
+  from_gauge
 }

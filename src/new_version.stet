@@ -110,6 +110,9 @@ pub fn forecast(account: Account, weather: Weather, round: Round) -> Forecast {
   } by {
     start = time.days_between(household.opened, partial.delivered)
     prove 0 <= start <= today
+    prove days[start].delivered > 0
+    prove every at in start..=today { not days[at].is_filled }
+    prove every at in start + 1..=today { days[at].reading != household.tank_gallons }
     tank.stays_below_full(household, days, rate, levels, start, today)
   }
 
@@ -117,6 +120,8 @@ pub fn forecast(account: Account, weather: Weather, round: Round) -> Forecast {
     tank.lasting_oil_covers_the_cold(household, days, rate, levels, today, days.size)
     rate.daily_burns_cover_the_cold(days[today..])
     prove levels[days.size] > 0
+    prove tank.level_on(levels, household, days, today) * rate.degree_days
+      > rate.gallons.units * days[today..].sum(day => day.cold)
   }
 
   Forecast {

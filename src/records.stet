@@ -340,6 +340,14 @@ fn add_absences(edit accounts: Map<Text, Account>, text: Str) {
 }
 
 fn add_readings(edit accounts: Map<Text, Account>, text: Str) {
+  claim every id: Text {
+    accounts.get(id)?.household == (old accounts).get(id)?.household
+  }
+
+  claim every id: Text {
+    identical(accounts.get(id)?.slips, (old accounts).get(id)?.slips)
+  }
+
   for (line, reading) in rows<Reading>(:readings, text) {
     edit account = accounts.get(reading.household)
       else fail Sheet.readings.invalid(line, "there's no household {reading.household}")

@@ -72,7 +72,7 @@ pub proof fn lasting_oil_covers_the_cold(
   end: Int,
 ) {
   require are_levels(left, household, days, rate), 0 <= start < end <= days.size
-  require every at in start + 1..end { days[at].delivered == 0 and not days[at].is_filled }
+  require every at in start + 1..end { days[at].delivered == 0 and not days[at].has_known_level() }
   require every at in start..end { left[at + 1] > 0 }
 
   claim level_on(left, household, days, start) - left[end].units
