@@ -148,3 +148,20 @@ pub proof fn arrival_changes_no_forecast(a: Account, b: Account, weather: Weathe
 
   diary.arrival_changes_no_day(a, b, weather, round)
 }
+
+// Readings never make a home seem to burn less than it would without them.
+pub proof fn readings_never_slow_the_rate(account: Account, weather: Weather, round: Round) {
+  require account.household.opened <= round.date
+
+  claim if diary.write(account, weather, round) returns days
+      and diary.write(account.without_readings(), weather, round) returns unread
+      and learning.learn(account.household, days) returns ours
+      and learning.learn(account.household, unread) returns theirs {
+    not ours.is_slower_than(theirs)
+  }
+
+  if diary.write(account, weather, round) returns days
+      and diary.write(account.without_readings(), weather, round) returns unread {
+    learning.readings_never_slow(account.household, days, unread)
+  }
+}
