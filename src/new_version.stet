@@ -43,6 +43,17 @@ spec fn is_since_last_full_tank(slip: Slip, account: Account, round: Round) -> B
         }
 }
 
+// Whether the round knows this day's reading, but no later one, and no delivery on that day or
+// since.
+spec fn is_last_word(day: Int, account: Account, round: Round) -> Bool {
+  opened = account.household.opened
+  today = time.days_between(opened, round.date)
+  day <= today
+    and (every later in day + 1..=today { not account.readings.has(later) })
+    and account.slips.values()
+      .all(slip => slip.received > round.date or time.days_between(opened, slip.delivered) < day)
+}
+
 pub fn forecast(account: Account, weather: Weather, round: Round) -> Forecast {
   claim if result.dry_on is not none { result.is_listed }
 
@@ -74,6 +85,11 @@ pub fn forecast(account: Account, weather: Weather, round: Round) -> Forecast {
       and result.gallons.units
         <= tank.oil_on_record(account.household, history[..start + 1], learned)
       and result.k_factor == learned.k_factor()
+  }
+
+  // Oil delivered before a reading's day is never added on top of it, whenever its slip came.
+  claim every day, shown in account.readings {
+    if is_last_word(day, account, round) { result.gallons <= shown }
   }
 
   // The level is that of the round's morning, and the dry date is the first day of the round that
@@ -114,6 +130,17 @@ pub fn forecast(account: Account, weather: Weather, round: Round) -> Forecast {
     prove every at in start..=today { not days[at].is_filled }
     prove every at in start + 1..=today { days[at].reading != household.tank_gallons }
     tank.stays_below_full(household, days, rate, levels, start, today)
+  }
+
+  prove every day, shown in account.readings {
+    if is_last_word(day, account, round) {
+      tank.level_on(levels, household, days, today) <= shown.units
+    }
+  } by {
+    prove days[day].reading == shown
+    prove every at in day..=today { days[at].delivered == 0 and not days[at].is_filled }
+    prove every at in day + 1..=today { days[at].reading is none }
+    tank.only_deliveries_add_oil(household, days, rate, levels, day, today)
   }
 
   proof if dry_on is none {

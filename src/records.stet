@@ -56,6 +56,15 @@ pub fn parse(sheets: Sheets) -> Records {
     }
   }
 
+  // So is every reading, unless one from the same day is lower.
+  claim if succeeds and sheets.readings is some(text) {
+    every (_, row) in rows<Reading>(:readings, text) {
+      any account in result.accounts {
+        account.household.id == row.household and has_reading(account, row)
+      }
+    }
+  }
+
   // No household has two slips with the same date, gallons and digits.
   claim if succeeds {
     every account in result.accounts { has_no_retyped_slip(account) }
@@ -339,6 +348,11 @@ fn add_absences(edit accounts: Map<Text, Account>, text: Str) {
   }
 }
 
+spec fn has_reading(account: Account, row: Reading) -> Bool {
+  account.readings.get(time.days_between(account.household.opened, row.date)) is some(lowest)
+    and lowest <= row.gallons
+}
+
 fn add_readings(edit accounts: Map<Text, Account>, text: Str) {
   claim every id: Text {
     accounts.get(id)?.household == (old accounts).get(id)?.household
@@ -348,7 +362,18 @@ fn add_readings(edit accounts: Map<Text, Account>, text: Str) {
     identical(accounts.get(id)?.slips, (old accounts).get(id)?.slips)
   }
 
-  for (line, reading) in rows<Reading>(:readings, text) {
+  claim if succeeds {
+    every (_, row) in rows<Reading>(:readings, text) {
+      accounts.get(row.household) is some(account) and has_reading(account, row)
+    }
+  }
+
+  readings = rows<Reading>(:readings, text)
+  for done, (line, reading) in readings {
+    invariant every (_, row) in readings[..done] {
+      accounts.get(row.household) is some(owner) and has_reading(owner, row)
+    }
+
     edit account = accounts.get(reading.household)
       else fail Sheet.readings.invalid(line, "there's no household {reading.household}")
     account.add_reading(reading.date, reading.gallons) catch problem {

@@ -42,11 +42,20 @@ pub fn compare(account: Account, weather: Weather, round: Round) -> Comparison {
     identical(asked, account) and cold == weather and when == round and older == result.older
   }
 
+  // If it would run dry without its readings, it has a dry date or is marked for review.
+  claim if new_version.forecast(account.without_readings(), weather, round) returns unread {
+    result.has_unexplained_oil == (result.newer.dry_on is none and unread.dry_on is not none)
+  }
+
   // Gauges stick, so a reading mustn't hide a tank that the other records say will be dry.
   newer = new_version.forecast(account, weather, round)
   has_unexplained_oil = newer.dry_on is none
     and not account.readings.is_empty()
     and new_version.forecast(account.without_readings(), weather, round).dry_on is not none
+
+  proof if account.readings.is_empty() and account.without_readings() returns unread {
+    new_version.arrival_changes_no_forecast(account, unread, weather, round)
+  }
 
   Comparison {
     household: account.household,

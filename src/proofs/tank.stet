@@ -20,7 +20,7 @@ pub proof fn level_is_on_record(
   only_deliveries_add_oil(household, days, rate, left, start, today)
 }
 
-proof fn only_deliveries_add_oil(
+pub proof fn only_deliveries_add_oil(
   household: Household,
   days: [Day],
   rate: Rate,
