@@ -16,11 +16,6 @@ proof fn Rate.is_cautious(self, household: Household, days: [Day]) {
   }
 
   last = days.find_last_where(day => day.is_filled) else return
-  first = span_start(days, last)
-  compare_with_starting_burn(
-    household,
-    max(cold_before(days, last) - cold_before(days, first), 300),
-  )
   prove every at, day in days {
     if shows_nearly_empty(day, household) and @is_slower_than_start(household) {
       cold_before(days, last) - cold_before(days, at) >= 1500
@@ -62,15 +57,8 @@ pub proof fn readings_never_slow(household: Household, days: [Day], unread: [Day
       }
     } by {
       run_outs_never_slow(household, days, unread, first, theirs)
-      ours.stays_ahead(first, theirs)
     }
   }
-}
-
-proof fn Rate.stays_ahead(self, slower: Rate, slowest: Rate) {
-  require not @is_slower_than(slower), not slower.is_slower_than(slowest)
-
-  claim not @is_slower_than(slowest)
 }
 
 proof fn run_outs_never_slow(
@@ -96,14 +84,11 @@ proof fn run_outs_never_slow(
   prove first == span_start(unread, last)
   prove burned_in_span(household, days, first, last)
     == burned_in_span(household, unread, first, last)
+
+  // So the span is the same, and a run-out can only add to the doubt about it.
   prove if may_have_stood_dry(household, unread, first, last) {
     may_have_stood_dry(household, days, first, last)
   }
-
-  compare_with_starting_burn(
-    household,
-    max(cold_before(days, last) - cold_before(days, first), 300),
-  )
 }
 
 spec fn has_same_totals(household: Household, days: [Day], unread: [Day], at: Int) -> Bool {
