@@ -94,9 +94,10 @@ The records:
   they're more than the tank holds.
 - Two households whose ids differ only in what can't be seen are refused. A slip, an absence or a
   reading has to spell its household's id exactly.
-- readings.csv may be absent, but if it's there it needs its header. A reading has to be from 0 to the
-  tank's gallons, and dated after the opening, even if the round doesn't know it yet. Of a household's
-  readings on one day, the lowest counts.
+- readings.csv may be absent, but if it's there it needs its header. A link to a missing file in the
+  folder counts as absent.
+- A reading has to be from 0 to the tank's gallons, and dated after the opening, even if the round
+  doesn't know it yet. Of a household's readings on one day, the lowest counts.
 - One bad row refuses the run. That includes a slip that reuses a number, is dated before its
   household opens or is for more than the tank holds, and a gap in the weather.
 - Other columns are ignored, and a quoted cell may have several lines. But if two of a row's lines

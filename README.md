@@ -6,8 +6,8 @@ would put on the next delivery list.
 - **The old version** is the C module in legacy/. It takes every delivery for a fill, posts a slip
   on the day that it arrives, and lists a household at a quarter of a tank.
 - **The new version** keeps that module's degree-day totals, and replaces its learning and urgency.
-  It allows for partial fills, late slips and absences, and looks ahead to the next round. NOTES.md
-  has its rules.
+  It allows for partial fills, late slips and absences, takes gauge readings, and looks ahead to the
+  next round. NOTES.md has its rules.
 
 ## Running it
 `stet build` needs a C compiler. It writes the command as tmp/main, with tmp/main.foreign beside it.
@@ -42,10 +42,63 @@ The default winter's replay ends like this.
 
 With 10,000 households the new one misses about 1 need in 45, and hardly any of those are on the
 review list. That's mostly because no record shows that a home has begun to burn more, until its
-next fill.
+next fill. Ringing for gauge readings finds most of them.
+
+## A round, from ringing to review
+First ask whom to ring.
+
+    cp -r example tmp/office
+    tmp/main review tmp/office --on 2027-01-04 --ring
+
+The report ends with the households that the new version doesn't list, but that would be dry by the
+next round if they'd burned half as much again since their level was last known. Nobody is rung whose
+level is known from that day.
+
+    Ring for a reading: 1
+    Household  New gal  Last known
+    H6 Farah        92  2026-12-14
+
+The Farahs say that their gauge shows an eighth. Put that in tmp/office/readings.csv.
+
+    household,date,gallons
+    H6,2027-01-04,31.2
+
+Now `tmp/main review tmp/office --on 2027-01-04` expects them to be dry in three days.
+
+    Round of 2027-01-04, with the next on 2027-01-11
+    Of 6 households, the old version lists 2, the new 5, and both 2.
+
+    Review list, most urgent first: 5
+    Household    Old gal     K  Dry on      List  New gal     K  Dry on      List  Left waiting  Notes
+    H2 Baptiste        0  4.00  2027-01-04  yes         0  4.00  2027-01-04  yes
+    H5 Eaton           0  4.50  2027-01-04  yes         0  4.50  2027-01-04  yes
+    H6 Farah          93  8.00  -           no         31  4.64  2027-01-07  yes   by OLD        reading
+    H1 Ames          206  4.88  -           no         71  5.00  -           yes                 partial fill
+    H4 Dang           84  6.00  -           no         84  6.00  -           yes
+
+    On both delivery lists, and expected to last: none
+
+Gauges stick. So a household that would have a dry date but for its readings stays on the review
+list, noted `unexplained oil`. It may be on no delivery list, so look for a missing slip, or have the
+tank checked.
+
+### What ringing gains
+`tmp/main replay --ring` makes those calls before each round, and gets the true level to the nearest
+eighth of the tank. The default winter then ends like this.
+
+    The new version missed 0, with 191 on its lists in all.
+    The office made 57 calls.
+
+With `--households 10000`, oil is needed 24,554 times. The invented gauges never stick, and everyone
+answers, so a real office should expect to gain less than this.
+
+| The new version | Missed | On its lists in all | Calls |
+|-|-:|-:|-:|
+| Without `--ring` | 546 | 97,110 | 0 |
+| With it | 21 | 94,421 | 24,329 |
 
 ## The records
-A folder has four CSV files, as in example/.
+A folder has four CSV files, as in example/, and may have readings.csv too.
 
 | File | Columns | |
 |-|-|-|
@@ -53,23 +106,27 @@ A folder has four CSV files, as in example/.
 | weather.csv | date, high, low | In °F, for every day from the first opening to the eve of the next round. Enter the forecast for days to come |
 | slips.csv | number, household, delivered, received, gallons, fill | `fill` is `full` or `partial` |
 | absences.csv | household, first_day, last_day | It may have just its header |
+| readings.csv | household, date, gallons | The level that morning, before any delivery. A run-out is 0 |
 
 The exit code is 1 for invalid records, 2 for a bad option or a file that can't be read, and 3 if
 the output can't be written.
 
 ## Limits
+**A gauge read after a delivery must be dated the next day.** A reading is taken to come before its
+day's deliveries, so that oil would otherwise be added on top of it.
+
 The records can't settle these three, and the report gives no warning of them. Each can leave a home
 that's nearly dry off both lists.
 
 - **A fill whose slip is still out.** Once the next fill's slip is in, the missing oil can make the
   home seem to burn less than it does. Ask the suppliers for outstanding slips before each round, and
   have the gauge read if one can't be had. The estimate mends itself when the slip is entered.
-- **A wrong K-factor in a home that only gets partial deliveries.** Nothing is learned without a fill,
-  so the first guess stands. Have that home's gauge read every few weeks, and correct its `k_factor`
-  if the estimate is off, or arrange a fill.
+- **A wrong K-factor in a home that only gets partial deliveries.** Nothing is learned without a fill
+  or a reading, so the first guess stands. Enter a reading for that home every few weeks, or arrange a
+  fill. Readings can only speed its rate up, so correct its `k_factor` if it burns less.
 - **A slip misdated after the round,** such as 2072 for 2027. It's left out, as if it were still out,
   since a past round has to be reviewed without later slips. Before each round, sort slips.csv by
-  `received`, and correct any date that's in the future.
+  `received`, and correct any date that's in the future. Do the same with the dates in readings.csv.
 
 These four are cautious rules that can still be wrong. NOTES.md has their exact terms.
 
@@ -90,15 +147,25 @@ rule out a panic. They're also about estimates, and not real tanks: if the learn
 a household can run dry without being on any list. The limits above are such cases.
 
 **Partial deliveries (1), in the new version.** After a partial delivery, the forecast level is
-below full until a slip says `full`. A rate is only learned up to the last fill, from the opening or
-from a fill at least 1,500 degree days before. All the oil delivered in that span counts toward it,
-and none from after it. A home that's never filled keeps its starting rate, and no rate is below
-half of that. That the span begins at the *latest* such fill is only tested.
+below full until a slip says `full`, or a later reading shows a full tank. The first rate is learned
+up to the last fill, from the latest fill at least 1,500 degree days before, or else from the opening.
+All the oil delivered in that span counts toward it, and none from after it. A home that's never
+filled or read keeps its starting rate, and no rate is below half of that.
 
 **Short spans and nearly empty tanks (7).** The learned rate is only slower than the starting one if
 the last fill came at least 1,500 degree days after the opening, and as long after every day with a
-fill and nine tenths of a tank delivered. Where a span may not slow the rate but would, the starting
-rate is used exactly.
+fill and nine tenths of a tank delivered. Where a span may not slow the rate but would, as after
+a run-out, the first rate is exactly the starting one.
+
+**Readings (10, 11 and 12).**
+- Every row that's read from readings.csv is kept for its household and day, unless a lower reading
+  is. A round uses just those dated on or before it.
+- A household is on the review list if the new version would give it a dry date with all its readings
+  left out. The old version is given only the opening and the slips.
+- The rate that's learned with a household's readings is never slower than the one without them. Which
+  two levels give the second rate, and what it comes to, are only tested.
+- If the last known level is a reading, the forecast level is at most what's left of it, plus the oil
+  delivered on its day or since. With no such oil, it's at most the reading, however late a slip came.
 
 **Top-ups (8).** A top-up that wouldn't have fit leaves exactly nine tenths of the tank, rounded down.
 Like any partial delivery, it leaves the tank below full, and adds no more than its own oil.
@@ -135,9 +202,10 @@ given the totals for the opening, for each slip's arrival and for the round.
 - **The C module** has no proofs. Its answers are checked on every call: the totals never fall, a
   level fits its tank, and a tank that it finds empty is past the point at which it empties.
 - **Each version's whole forecast** is tested against a plain model, over tanks, K-factors, opening
-  days and rounds of up to 60 days. That's the main check of the C's arithmetic, the K-factor that's
-  shown, and whom the new version lists besides the dry: the proofs alone would let it list everyone.
-  `review` is tested against the same models, from CSV files to the printed rows.
+  days, readings and rounds of up to 60 days. That's the main check of the C's arithmetic, the K-factor
+  that's shown, and whom the new version lists besides the dry: the proofs alone would let it list
+  everyone. `review` is tested against the same models, from CSV files to the printed rows.
+- **Whom to ring,** and in what order, is tested against the same model.
 - **Reading the files,** refusing bad ones, and the notes beside each household are tested.
 - **The invented winter and the replay** are tested. The replay's counts are worked out again one
   household at a time, and a test keeps the output that's quoted above the same as the program's.
