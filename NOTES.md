@@ -1,5 +1,10 @@
 # Notes
 
+## Open questions
+- Is it right that `review --top N` can show more than N households? Its ticket drops the least urgent
+  "toward N" and names no exception, but SPEC.md and rules 3 and 10 keep everyone who may run dry on
+  the review list. For now those rules win. A strict N would need the owner to change them.
+
 ## Rules that must always hold
 1. A partial delivery is never treated as a full tank.
 2. A delivery slip counts exactly once, on its delivery date, however late or often it's handed in.
@@ -16,6 +21,8 @@
     on the review list.
 11. Readings never make a home seem to burn less than it would without them.
 12. Oil delivered before a reading's day is never added on top of it, however late its slip comes.
+13. The rows that `--top` shows have the same cells, and are in the same order, as without it.
+14. A shortened review list says truly how many households it shows, and how many the whole list has.
 
 Rules 1, 2 and 5 bind only the new version, and 7, 8, 11 and 12 are about its estimates.
 
@@ -69,6 +76,9 @@ Both versions:
   of the earlier dry date, and then the lower level.
 - It has a household that the new version gives no dry date, but would with all its readings left
   out. That's noted `unexplained oil`. Its other cells and its place go by the forecast with readings.
+- `--top N` never drops a household that has a dry date from either version, or unexplained oil. Those
+  count toward N, wherever they stand. The others are dropped from the end of the list, until N
+  households are left or there's no other to drop.
 - A household is "left waiting" if a version keeps it off a round's delivery list, though without a
   delivery its tank would be dry before the next round. `replay` goes by the invented tanks. `review`
   can't see real ones, so it goes by what either version expects.
