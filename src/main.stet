@@ -31,13 +31,14 @@ data Replay {
 }
 
 data Review {
-  on: Date,     // the day of this round
-  next: Date?,  // the day of the next round, if it isn't a week later
-  ring: Bool,   // end with the households to ring for a gauge reading
+  on: Date,              // the day of this round
+  next: Date?,           // the day of the next round, if it isn't a week later
+  ring: Bool,            // end with the households to ring for a gauge reading
+  top: HouseholdCount?,  // shorten the review list toward N, but keep all who may run dry
 }
 
 Command is cli.Cli
-Review is cli.Cli { on as "--on DATE", next as "--next DATE" }
+Review is cli.Cli { on as "--on DATE", next as "--next DATE", top as "--top N" }
 
 data BadRound {}
 data Unsaved { message: Text }
@@ -70,7 +71,7 @@ fn run_review(folder: Path, options: Review) -> Text {
 
   claim if succeeds {
     any review.compare_all(accounts, weather, round) returned comparisons {
-      lists = review_report.text(accounts, comparisons, round)
+      lists = review_report.text(accounts, comparisons, round, options.top)
       if options.ring {
         result == lists + review_report.ring_section(ringing.calls(accounts, weather, round))
       } else {
@@ -96,6 +97,7 @@ fn run_review(folder: Path, options: Review) -> Text {
     office.accounts,
     review.compare_all(office.accounts, office.weather, round),
     round,
+    options.top,
   )
 
   if options.ring {

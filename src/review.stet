@@ -31,8 +31,10 @@ pub fn Comparison.is_expected_dry(self) -> Bool {
   @older.dry_on is not none or @newer.dry_on is not none
 }
 
+fn Comparison.may_run_dry(self) -> Bool { @is_expected_dry() or @has_unexplained_oil }
+
 pub fn Comparison.needs_review(self) -> Bool {
-  @is_expected_dry() or @older.is_listed != @newer.is_listed or @has_unexplained_oil
+  @may_run_dry() or @older.is_listed != @newer.is_listed
 }
 
 pub fn compare(account: Account, weather: Weather, round: Round) -> Comparison {
@@ -114,4 +116,16 @@ pub fn review_list(comparisons: [Comparison], round: Round) -> List<Comparison> 
   comparisons
     .filter(home => home.needs_review())
     .sorted_by(home => (home.lasts_until(round), min(home.older.gallons, home.newer.gallons)))
+}
+
+// Drops households from the end of a review list, to bring it down toward `top`. Those that may run
+// dry always stay, so it can be left longer.
+pub fn shortened(whole: [Comparison], top: Size) -> List<Comparison> {
+  var cut = whole.size, left = whole.size
+  while cut > 0 and left > top {
+    cut -= 1
+    if not whole[cut].may_run_dry() { left -= 1 }
+  }
+
+  whole[..cut] + whole[cut..].filter(home => home.may_run_dry())
 }

@@ -8,8 +8,8 @@ import ./round { Forecast, Round }
 const review_title = "Review list, most urgent first"
 const alignments: [Align] = [:left, :right, :right, :left, :left, :right, :right]
 
-pub fn text(accounts: [Account], comparisons: [Comparison], round: Round) -> Text {
-  claim result.contains(section(review_title, review.review_list(comparisons, round)))
+pub fn text(accounts: [Account], comparisons: [Comparison], round: Round, top: Size?) -> Text {
+  claim result.contains(review_section(review.review_list(comparisons, round), top))
 
   older = comparisons.count(home => home.older.is_listed)
   newer = comparisons.count(home => home.newer.is_listed)
@@ -17,7 +17,7 @@ pub fn text(accounts: [Account], comparisons: [Comparison], round: Round) -> Tex
   var report = "Round of {round.date}, with the next on {round.next}\n"
   report += "Of {comparisons.size.with_noun("household", "households")}, "
   report += "the old version lists {older}, the new {newer}, and both {both.size}.\n"
-  report += section(review_title, review.review_list(comparisons, round))
+  report += review_section(review.review_list(comparisons, round), top)
   report += section(
     "On both delivery lists, and expected to last",
     both.filter(home => not home.needs_review()),
@@ -34,6 +34,14 @@ pub fn text(accounts: [Account], comparisons: [Comparison], round: Round) -> Tex
   }
 
   report
+}
+
+fn review_section(whole: [Comparison], top: Size?) -> Text {
+  wanted = top else return section(review_title, whole)
+  shown = review.shortened(whole, wanted)
+  if shown.size == whole.size { return section(review_title, whole) }
+  heading = "\n{review_title}: {shown.size} of {whole.size}\n"
+  heading + unicode.format_table(table_rows(shown), alignments)
 }
 
 fn section(title: Str, homes: [Comparison]) -> Text {
