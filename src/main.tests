@@ -62,6 +62,10 @@ test "a whole office's review agrees with the plain models" with scenarios {
     expect offices.without_layout(ran.stdout) == office.review()
     expect offices.without_layout(run_command("{command} --ring").stdout)
       == office.review() + office.calls()
+    for top in 1..=40 by 3 {
+      expect offices.without_layout(run_command("{command} --ring --top {top}").stdout)
+        == office.review(top) + office.calls()
+    }
   })
 }
 

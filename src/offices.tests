@@ -84,7 +84,7 @@ pub fn without_layout(printed: Str) -> List<Text> {
     .filter(line => not line.is_empty() and not line.starts_with("Household"))
 }
 
-pub fn Office.review(self) -> List<Text> {
+pub fn Office.review(self, top: Int? = none) -> List<Text> {
   older = @homes.count(home => home.older.is_listed)
   newer = @homes.count(home => home.newer.is_listed)
   both = @homes.filter(home => home.older.is_listed and home.newer.is_listed)
@@ -103,7 +103,7 @@ pub fn Office.review(self) -> List<Text> {
     "Round of {@round.date}, with the next on {@round.next}",
     "Of 40 households, the old version lists {older}, the new {newer}, and both {both.size}.",
   ]
-  lines += section("Review list, most urgent first", reviewed)
+  lines += review_section(reviewed, top else reviewed.size)
   lines += section(
     "On both delivery lists, and expected to last",
     both.filter(home => not home.is_dry() and not home.is_unexplained),
@@ -123,6 +123,19 @@ pub fn Office.calls(self) -> List<Text> {
 }
 
 fn Home.is_dry(self) -> Bool { @older.dry_on is not none or @newer.dry_on is not none }
+
+// Drops the least urgent household that can be spared, again and again.
+fn review_section(whole: [Home], top: Int) -> List<Text> {
+  var shown = copy whole
+  while shown.size > top {
+    last = shown.find_last_where(home => not home.is_dry() and not home.is_unexplained) else break
+    _ = shown.remove(last)
+  }
+
+  var lines = section("Review list, most urgent first", shown)
+  if shown.size < whole.size { lines[0] += " of {whole.size}" }
+  lines
+}
 
 fn section(title: Str, homes: [Home]) -> List<Text> {
   if homes.is_empty() { return ["{title}: none"] }

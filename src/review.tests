@@ -38,3 +38,12 @@ test "a stuck gauge doesn't take a household off the review list" {
   expect home.has_unexplained_oil and not home.is_expected_dry()
   expect not home.older.is_listed and not home.newer.is_listed
 }
+
+test "unexplained oil takes one of a shortened list's places, and the most urgent get the rest" {
+  var stuck = account_with(60, [slip(1, 10, 50, :partial)])
+  stuck.add_reading(day(12), 200)
+  accounts = [stuck, account_with(130, []), account_with(125, []), account_with(80, [])]
+  whole = review_list(compare_all(accounts, steady_cold(), week_from(12)), week_from(12))
+  kept = List.filled_by(5, n => shortened(whole, n + 1).map(home => home.household.opening_gallons))
+  expect kept == [[80, 60], [80, 60], [80, 125, 60], [80, 125, 130, 60], [80, 125, 130, 60]]
+}

@@ -16,3 +16,10 @@ diff "$project/test/replay-ring.out" replay
 "$PROGRAM" replay --households 20000 > replay
 reviewed=$(awk '$1 == "2027-01-25" { print $5; exit }' replay)
 grep -qx "Review list, most urgent first: $reviewed" review
+
+# At its shortest, the list has just the rows with a dry date, and its heading counts them.
+rows() { awk '/^On both/ { exit } /^H[0-9]/ { $1 = $1; print }' "$1"; }
+"$PROGRAM" review winter --on 2027-01-25 --top 1 > shortest
+rows review | grep ' 2027-' > dry
+rows shortest | diff dry -
+grep -qx "Review list, most urgent first: $(grep -c . dry) of $reviewed" shortest
