@@ -31,7 +31,11 @@ pub fn Comparison.is_expected_dry(self) -> Bool {
   @older.dry_on is not none or @newer.dry_on is not none
 }
 
-fn Comparison.may_run_dry(self) -> Bool { @is_expected_dry() or @has_unexplained_oil }
+fn Comparison.may_run_dry(self) -> Bool {
+  claim result == (@older.dry_on is not none or @newer.dry_on is not none or @has_unexplained_oil)
+
+  @is_expected_dry() or @has_unexplained_oil
+}
 
 pub fn Comparison.needs_review(self) -> Bool {
   @may_run_dry() or @older.is_listed != @newer.is_listed
@@ -121,8 +125,25 @@ pub fn review_list(comparisons: [Comparison], round: Round) -> List<Comparison> 
 // Drops households from the end of a review list, to bring it down toward `top`. Those that may run
 // dry always stay, so it can be left longer.
 pub fn shortened(whole: [Comparison], top: Size) -> List<Comparison> {
+  // However little time there is, nobody runs dry for having been left off.
+  claim every home in whole {
+    if home.older.dry_on is not none or home.newer.dry_on is not none or home.has_unexplained_oil {
+      result.has(home)
+    }
+  }
+
+  claim result.size == max(min(top, whole.size), whole.count(home => home.may_run_dry()))
+
+  // Nothing is changed or moved, and the others are only dropped from some place on.
+  claim any place in 0..=whole.size {
+    result == whole[..place] + whole[place..].filter(home => home.may_run_dry())
+  }
+
   var cut = whole.size, left = whole.size
   while cut > 0 and left > top {
+    invariant left == cut + whole[cut..].count(home => home.may_run_dry())
+    invariant left >= min(top, whole.size)
+
     cut -= 1
     if not whole[cut].may_run_dry() { left -= 1 }
   }

@@ -37,6 +37,17 @@ pub fn text(accounts: [Account], comparisons: [Comparison], round: Round, top: S
 }
 
 fn review_section(whole: [Comparison], top: Size?) -> Text {
+  claim if top is none { result == section(review_title, whole) }
+  claim if top is some(asked) and review.shortened(whole, asked) returns kept {
+    if kept.size < whole.size {
+      result
+        == "\n{review_title}: {kept.size} of {whole.size}\n"
+          + unicode.format_table(table_rows(kept), alignments)
+    } else {
+      result == section(review_title, whole)
+    }
+  }
+
   wanted = top else return section(review_title, whole)
   shown = review.shortened(whole, wanted)
   if shown.size == whole.size { return section(review_title, whole) }
