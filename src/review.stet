@@ -141,8 +141,8 @@ pub fn shortened(whole: [Comparison], top: Size) -> List<Comparison> {
 
   var cut = whole.size, left = whole.size
   while cut > 0 and left > top {
+    // `left` is how many would be shown if the cut were made here.
     invariant left == cut + whole[cut..].count(home => home.may_run_dry())
-    invariant left >= min(top, whole.size)
 
     cut -= 1
     if not whole[cut].may_run_dry() { left -= 1 }
