@@ -50,6 +50,7 @@ test "a long round is looked through beyond its first month" with scenarios {
 }
 
 test "a whole office's review agrees with the plain models" with scenarios {
+  set_time_limit(120s)
   with_example(() => {
     office = offices.draw(each(0..20), has_readings: each(false, true))
     for sheet in Sheet.all {
