@@ -44,6 +44,32 @@ With 10,000 households the new one misses about 1 need in 45, and hardly any of 
 review list. That's mostly because no record shows that a home has begun to burn more, until its
 next fill. Ringing for gauge readings finds most of them.
 
+## A shorter list for a busy morning
+`review --top N` drops the least urgent households from the review list, to bring it down toward N,
+which is from 1 to 1,000,000.
+
+    tmp/main review example --on 2027-01-04 --top 3
+
+If any are dropped, the heading says how many are shown, and how many the whole list has. The rest of
+the report stays whole.
+
+    Round of 2027-01-04, with the next on 2027-01-11
+    Of 6 households, the old version lists 2, the new 4, and both 2.
+
+    Review list, most urgent first: 3 of 4
+    Household    Old gal     K  Dry on      List  New gal     K  Dry on      List  Left waiting  Notes
+    H2 Baptiste        0  4.00  2027-01-04  yes         0  4.00  2027-01-04  yes
+    H5 Eaton           0  4.50  2027-01-04  yes         0  4.50  2027-01-04  yes
+    H1 Ames          206  4.88  -           no         71  5.00  -           yes                 partial fill
+
+    On both delivery lists, and expected to last: none
+
+**The list can stay longer than N.** A household is never dropped if either version gives it a dry
+date, or if it's noted `unexplained oil`. Those count toward N, and any places that are left go to the
+most urgent of the others. So here `--top 1` still shows Baptiste and Eaton, under this heading.
+
+    Review list, most urgent first: 2 of 4
+
 ## A round, from ringing to review
 First ask whom to ring.
 
@@ -187,9 +213,15 @@ are only tested.
 - Every household that's read from households.csv, and has opened, is compared by each version's own
   forecast, for the round that was asked for. It's on the review list if either version gives it a
   dry date, or only one lists it.
-- The report has a table with a row for each household on that list, and `review` prints the whole
-  report or exits with an error. The proof stops at the name that begins each row. The other cells,
-  the order of the rows and the library that lines them up are only tested.
+- The report has a table with a row for each household on that list that `--top` doesn't drop, and
+  `review` prints the whole report or exits with an error. The proof stops at the name that begins each
+  row. The other cells, the order of urgency and the library that lines the rows up are only tested.
+
+**A shortened list (3, 10, 13 and 14).** `--top N` keeps every household with a dry date or unexplained
+oil. It drops others only from the end, and leaves the forecasts and the order of the rest as they
+were. A list that's longer than N comes down to exactly N, or to those that must stay if they're more.
+If any are dropped, the heading has both true counts, and otherwise the list is printed as it is
+without `--top`. That the rest of the report is unchanged is only tested.
 
 **No oil that isn't on record (5), in the new version.** A forecast level is never more than what's
 left of the last known level at the learned rate, plus the slips since, nor more than the tank holds.

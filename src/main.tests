@@ -775,6 +775,19 @@ test "README.md's round goes from ringing to review as it says" with scenarios {
   })
 }
 
+test "README.md's shorter list is as it says" with scenarios {
+  quoted = readme.utf8_lossy().replace("\n    ", "\n")
+  with_example(() => {
+    command = "review example --on 2027-01-04 --top 3"
+    ran = run_command(command)
+    expect ran.exit_code == 0 and quoted.contains(command) and quoted.contains(ran.stdout)
+
+    heading = "Review list, most urgent first: 2 of 4\n"
+    expect run_command("review example --on 2027-01-04 --top 1").stdout.contains(heading)
+    expect quoted.contains(heading)
+  })
+}
+
 test "invented records can be reviewed, and never replace real ones" with scenarios {
   with_example(() => {
     expect run_command("invent winter --households 5") == CommandResult {}
