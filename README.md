@@ -149,7 +149,8 @@ that's nearly dry off both lists.
   have the gauge read if one can't be had. The estimate mends itself when the slip is entered.
 - **A wrong K-factor in a home that only gets partial deliveries.** Nothing is learned without a fill
   or a reading, so the first guess stands. Enter a reading for that home every few weeks, or arrange a
-  fill. Readings can only speed its rate up, so correct its `k_factor` if it burns less.
+  fill. Readings never make its rate slower than the first guess, so correct its `k_factor` if it
+  burns less.
 - **A slip misdated after the round,** such as 2072 for 2027. It's left out, as if it were still out,
   since a past round has to be reviewed without later slips. Before each round, sort slips.csv by
   `received`, and correct any date that's in the future. Do the same with the dates in readings.csv.
@@ -168,67 +169,82 @@ These four are cautious rules that can still be wrong. NOTES.md has their exact 
    differ too.
 
 ## What's proved
-The numbers are those of the rules in NOTES.md. The proofs are about runs that finish, and don't
-rule out a panic. They're also about estimates, and not real tanks: if the learned rate is too slow,
-a household can run dry without being on any list. The limits above are such cases.
+The numbers are those of the rules in NOTES.md. Three gaps apply to all of them.
+
+- **The proofs are about estimates, and not real tanks.** If a record is wrong or the learned rate is
+  too slow, a household can run dry without being on any list. The limits above are such cases.
+- **Reading the records is mostly only tested.** That includes turning the files into rows, giving
+  each day its weather and each home its absences, and using no reading that isn't in the file.
+- **The proofs are about runs that finish.** They don't rule out a crash.
+
+Below, a *fill* is a delivery whose slip says `full`. A *known level* is the opening, a fill or a
+reading. The *starting rate* is the burn rate that a household's `k_factor` gives.
 
 **Partial deliveries (1), in the new version.** After a partial delivery, the forecast level is
-below full until a slip says `full`, or a later reading shows a full tank. The first rate is learned
-up to the last fill, from the latest fill at least 1,500 degree days before, or else from the opening.
-All the oil delivered in that span counts toward it, and none from after it. A home that's never
-filled or read keeps its starting rate, and no rate is below half of that.
+below full until there's a fill, or a later reading shows a full tank.
 
-**Short spans and nearly empty tanks (7).** The learned rate is only slower than the starting one if
-the last fill came at least 1,500 degree days after the opening, and as long after every day with a
-fill and nine tenths of a tank delivered. Where a span may not slow the rate but would, as after
-a run-out, the first rate is exactly the starting one.
+**Learning the rate (1 and 7), in the new version.**
+- Fills teach a rate over a span that ends at the last fill. It begins at the latest fill that's at
+  least 1,500 degree days earlier, or else at the opening. All the oil delivered in that span counts,
+  and none from after it.
+- That rate is never slower than the starting one if the span is under 1,500 degree days, or if the
+  tank may have stood dry in it. The signs of that are a reading of 0, or a day with a fill and at
+  least nine tenths of a tank delivered. The day of the fill that begins the span doesn't count. Where
+  the rate would be slower, it's exactly the starting one.
+- A home that's never filled or read keeps its starting rate, and no rate is below half of that.
 
 **Readings (10, 11 and 12).**
-- Every row that's read from readings.csv is kept for its household and day, unless a lower reading
-  is. A round uses just those dated on or before it.
+- No row that's read from readings.csv is dropped, except for a lower reading of that home and day. A
+  round uses just those dated on or before it.
 - A household is on the review list if the new version would give it a dry date with all its readings
   left out. The old version is given only the opening and the slips.
-- The rate that's learned with a household's readings is never slower than the one without them. Which
-  two levels give the second rate, and what it comes to, are only tested.
+- The learned rate is never slower than it would be with all the readings left out. How much they
+  speed it up is only tested.
 - If the last known level is a reading, the forecast level is at most what's left of it, plus the oil
-  delivered on its day or since. With no such oil, it's at most the reading, however late a slip came.
+  delivered on its day or since. Earlier oil is never added, however late its slip came.
 
-**Top-ups (8).** A top-up that wouldn't have fit leaves exactly nine tenths of the tank, rounded down.
+Nothing is promised about adding one more reading. **A new one, even a run-out, can undo what earlier
+readings showed, and take a household off the review list.** REVIEWS.md has two examples.
+
+**Top-ups (8).** A top-up is a day's partial deliveries of at most a fifth of the tank, under 300 degree
+days after a known level. If it wouldn't have fit, it leaves nine tenths of the tank, rounded down.
 Like any partial delivery, it leaves the tank below full, and adds no more than its own oil.
 
-**Slips (2 and 9).** Every row that's read from slips.csv is filed with its own household, under its
-own number. No number is filed twice, or with two households, and a copy keeps the earliest arrival.
-In records that are accepted, no household has two slips with the same date, gallons and digits. In
-the new version, each slip that has arrived counts once, on its delivery date, and the forecast is
-the same however late it came. The old version is given each one once, in order of arrival. Turning
-the file into rows, telling whether two spellings are one number, and picking out a number's digits
-are only tested.
+**Slips (2 and 9).**
+- Every row that's read from slips.csv is filed with its own household, under its own number. No
+  number is filed twice, or with two households, and a copy keeps the earliest arrival.
+- In records that are accepted, no household has two slips with the same date, gallons and digits.
+- In the new version, each slip that has arrived counts once, on its delivery date, and the forecast
+  is the same however late it came. The old version is given each one once, in order of arrival.
+
+Telling whether two spellings are one number, and picking out a number's digits, are only tested.
 
 **Running dry (3 and 4).**
-- The new version's dry date is the first day of the round that its estimate ends at 0. It only
-  expects a household to last if its oil covers all of the round's cold, at the learned rate. It
-  lists every household that it expects to run dry, or thinks is dry already.
-- The old version gives a dry date just when the round's cold reaches the point at which the C
-  module says that the tank is empty. Which day it names is only tested.
-- Every household that's read from households.csv, and has opened, is compared by each version's own
-  forecast, for the round that was asked for. It's on the review list if either version gives it a
-  dry date, or only one lists it.
-- The report has a table with a row for each household on that list that `--top` doesn't drop, and
-  `review` prints the whole report or exits with an error. The proof stops at the name that begins each
-  row. The other cells, the order of urgency and the library that lines the rows up are only tested.
+- The new version's dry date is the first day, from this round to the eve of the next, that ends with
+  its estimate at 0. It only expects a household to last if its oil covers all the cold of those days,
+  at the learned rate. It lists every household that it expects to run dry, or thinks is dry already.
+- The old version gives a dry date just when the C module says that those days' cold will empty the
+  tank. Which day it names is only tested.
+- Every household that's read from households.csv, and has opened, gets a forecast from each version
+  for the round that was asked for. It's on the review list if either version gives it a dry date, or
+  only one lists it.
 
-**A shortened list (3, 10, 13 and 14).** `--top N` keeps every household with a dry date or unexplained
-oil. It drops others only from the end, and leaves the forecasts and the order of the rest as they
-were. A list that's longer than N comes down to exactly N, or to those that must stay if they're more.
-If any are dropped, the heading has both true counts, and otherwise the list is printed as it is
-without `--top`. That the rest of the report is unchanged is only tested.
+**The printed list, and `--top` (3, 10, 13 and 14).**
+- `review` prints the whole report, or exits with an error. Each household on the review list has a
+  row that begins with its id and name, unless `--top` drops it.
+- `--top N` never drops a household with a dry date or unexplained oil. It drops others from the end
+  of the list, until N are left or there's no other to drop. The rest keep their order and forecasts.
+- If any are dropped, the heading has both true counts. Otherwise the list is as it is without `--top`.
+
+The other cells of each row, their layout, and that the most urgent come first are only tested. So is
+that `--top` leaves those cells and the rest of the report alone.
 
 **No oil that isn't on record (5), in the new version.** A forecast level is never more than what's
 left of the last known level at the learned rate, plus the slips since, nor more than the tank holds.
 
-**One weather (6).** Both versions get the same totals, which are the C module's. The new version's
-cold for each day is that day's rise in the total, less 10 for a past day away. The old version is
-given the totals for the opening, for each slip's arrival and for the round.
+**One weather (6).** Both versions get the same degree-day totals, which are the C module's. The new
+version's cold for each day is that day's rise in the total, less 10 for a past day away. The old
+version is given the totals for the opening, for each slip's arrival and for the round.
 
 ## What's only tested or checked
 - **The C module** has no proofs. Its answers are checked on every call: the totals never fall, a
