@@ -60,3 +60,74 @@ The first five weren't among README.md's limits.
     With the run-out entered, it has 42 and is dry on 02-11.
 12. **`--top N` can show far more than N,** which is NOTES.md's open question. The default winter with
     150 homes gives "55 of 87" for `--top 20` on 2027-01-25.
+
+## 2027-01-08, at 64310f7: three small bugs
+
+This review looked where the one above didn't. Homes, weather and "missed" are as described there.
+
+### What was tried, on the built program
+- Each file of example/, and a readings.csv, cut short at every byte. A cut is refused, unless it's at
+  the end of a row or inside a row's last number. Those two are read as they stand.
+- Two oddities at once: stray quotes with each line ending, with inch marks and with quoted notes, and
+  notes of several lines in rows and in headings. Also control characters and wide letters in names,
+  and the years 1 and 9999.
+- One office's folder inside another's, a linked folder, odd paths, and slips.csv replaced during a
+  run. Two `invent`s at once, one killed while saving, and the C module's process killed in a replay.
+  None left a part of a folder or of a report.
+- 440 rounds of 20 winters. `replay` agrees with `invent` and then `review`, and no round's report
+  changes when later slips and weather are taken away.
+- A million homes take 15 s to invent, and 54 s to review with `--top` and `--ring`. Twenty years of
+  daily readings for 300 homes take 2 s, and of weekend absences 13 s.
+
+### Bugs, worst first
+1. **The old version posts slip S100 before S99, and can lose its dry date.** H1 opens with 250 and K 5,
+   and has these slips. Review 2027-01-18.
+
+       number,household,delivered,received,gallons,fill
+       S99,H1,2026-12-21,2026-12-21,140,partial
+       S100,H1,2026-12-21,2026-12-21,20,full
+
+   - *Right:* NOTES.md posts them "in order of delivery, and then of number", and learns only from the
+     first. A test's title says "the lowest number". So the old version should show 41 gallons and
+     K 5.36, list H1, and have it dry on 01-23. It does if the slips are numbered S101 and S102.
+   - *Seen:* 100 gallons, K 7.50, no dry date, not listed, and left waiting "by OLD". It's the same
+     with 999 and 1000. The new version's forecast doesn't change.
+   - It can keep a home off the printed list. Have H1 away from 12-22 to 01-17, add a home that opens
+     on 01-17 with 20 and K 5, and give `--top 1`. H1 is dropped, though with S101 and S102 it stays.
+2. **Two households whose ids look exactly alike are both accepted.** Give households.csv two rows for
+   `Côté`, each opening with 90 and K 5. One has U+00F4 and U+00E9, and the other has plain letters with
+   U+0302 and U+0301 after them, as pasted text can. File a partial 100 on 12-11 under the first, and
+   review 2026-12-14.
+   - *Right:* exit 1, "is listed twice". NOTES.md refuses ids that "differ only in what can't be seen".
+     Its list of such things doesn't name accents, but these two spellings do count as one slip number.
+   - *Seen:* exit 0, and "Of 2 households". The review list has `Côté` twice, once dry that day and
+     once with 86 gallons.
+3. **A heading of two lines can refuse good records.** Use this as example/'s absences.csv, and review
+   2027-01-04.
+
+       household,first_day,last_day,phone,"Contact
+       (name, town, relation)"
+       H3,2026-12-18,2027-01-08,,
+
+   - *Right:* the usual report. NOTES.md ignores other columns, and allows a quoted cell of several
+     lines unless two lines "each have a whole row's commas". A row here has four, and the second line
+     has two. The same cell is accepted in H3's row.
+   - *Seen:* exit 1, "absences.csv: line 1: a quote here seems to run on into the rows below".
+
+### For the owner to decide
+These follow the written rules, and aren't among README.md's limits. In 13 to 15, every record is true.
+
+13. **A long absence with the heat turned well down halves the rate.** It opens with 250 and K 5, and is
+    away from 12-01 to 01-29 with the house at 40 °F. It's filled with 180 on 01-30, and the new version
+    learns K 10. The round of 02-25 misses it, though it has 42 gallons and is dry on 03-02. Should a
+    span with an absence in it be able to slow the rate?
+14. **A reading that shows a far faster burn is no warning, if it's under 600 degree days from the
+    opening.** It opens with 250 and K 8, and reads 82 on 12-15, where 180 were expected. That day's
+    round misses it, though at that pace it's dry on 12-21. Read a day later, at 70, it's listed.
+15. **Oil for hot water isn't counted in warm weather, even if readings show it.** It opens on 2027-06-01
+    with 100 and K 5, and every day has a high of 80 and a low of 60. It reads 70 on 07-01 and 39 on
+    08-01. The round of 09-06 misses it, though at that pace it's dry on 09-08.
+16. **A slip that says `full` is believed, even if that morning's reading rules it out.** It opens with
+    100 and K 5. On 12-14 it reads 0, and gets 100 gallons on a slip that's wrongly marked `full`. The
+    round of 12-21 misses it, though it's dry on 12-26. The 150 gallons from nowhere aren't noted as
+    `unexplained oil`.
