@@ -1,10 +1,5 @@
 # Notes
 
-## Open questions
-- Is it right that `review --top N` can show more than N households? Its ticket drops the least urgent
-  "toward N" and names no exception, but SPEC.md and rules 3 and 10 keep everyone who may run dry on
-  the review list. For now those rules win. A strict N would need the owner to change them.
-
 ## Rules that must always hold
 1. A partial delivery is never treated as a full tank.
 2. A delivery slip counts exactly once, on its delivery date, however late or often it's handed in.
