@@ -1,4 +1,6 @@
+import random
 import ./account { Slip }
+import ./cases
 import ./diary
 import ./samples { absence, account_with, slip, steady_cold, week_from }
 
@@ -82,6 +84,24 @@ test "a span can't slow the rate if the home ran out after its first day, and by
 
   // This is the second rate: 360 gallons in 51 days.
   expect learned(200, fills, [(61, 0)]) == 4.25
+}
+
+test "however often a home runs out, reporting it never makes it seem to burn less" {
+  var rng = random.new(1)
+  for _ in 0..500 {
+    case = cases.ordinary(edit rng).with_readings(edit rng)
+    (weather, round) = (case.weather(), case.round())
+    var account = case.account()
+    days = diary.write(account, weather, round)
+    var rate = learn(account.household, days)
+    last_known = days.find_last_where(day => day.has_known_level()) else 0
+    for on in last_known + 1..=case.today {
+      if not rng.chance(0.2) { continue }
+      account.add_reading(case.date(on), 0)
+      was = replace(edit rate, learn(account.household, diary.write(account, weather, round)))
+      expect rate.gallons * was.degree_days >= was.gallons * rate.degree_days
+    }
+  }
 }
 
 test "an absurd rate over an absurd span doesn't overflow" {

@@ -192,3 +192,33 @@ pub proof fn readings_never_slow_the_rate(account: Account, weather: Weather, ro
     learning.readings_never_slow(account.household, days, unread)
   }
 }
+
+// Whether `reported` is `account` with a run-out entered, so many days after the opening.
+spec fn adds_run_out(account: Account, reported: Account, day: Int) -> Bool {
+  reported.household == account.household
+    and identical(reported.slips, account.slips)
+    and reported.absences == account.absences
+    and reported.readings.get(day) == 0
+    and every other: Int {
+      other == day or reported.readings.get(other) == account.readings.get(other)
+    }
+}
+
+// Entering a run-out that's later than the last known level never makes a home seem to burn less.
+pub proof fn run_out_never_slows_the_rate(
+  account: Account,
+  reported: Account,
+  day: Int,
+  weather: Weather,
+  round: Round,
+) {
+  require adds_run_out(account, reported, day), account.household.opened <= round.date
+
+  claim if diary.write(account, weather, round) returns days
+      and diary.write(reported, weather, round) returns with_run_out
+      and (every at, past in days { at < day or not past.has_known_level() })
+      and learning.learn(account.household, days) returns was
+      and learning.learn(account.household, with_run_out) returns now {
+    not now.is_slower_than(was)
+  }
+}
