@@ -18,8 +18,9 @@
 12. Oil delivered before a reading's day is never added on top of it, however late its slip comes.
 13. The rows that `--top` shows have the same cells, and are in the same order, as without it.
 14. A shortened review list says truly how many households it shows, and how many the whole list has.
+15. Entering a run-out that's later than a home's last known level never makes it seem to burn less.
 
-Rules 1, 2 and 5 bind only the new version, and 7, 8, 11 and 12 are about its estimates.
+Rules 1, 2 and 5 bind only the new version, and 7, 8, 11, 12 and 15 are about its estimates.
 
 ## Other rules
 The new version:
@@ -46,7 +47,10 @@ The new version:
 - So it is too if the span has a reading of 0 after its first day, and on or before its last.
 - A second span runs to the last known level, from the latest one at least 600 degree days before it.
   If there's such a pair, and either is a reading, its oil over its degree days is a second rate. The
-  faster of the two rates is used, so a pair that shows no oil burned, or oil gained, changes nothing.
+  fastest rate is used, so a pair that shows no oil burned, or oil gained, changes nothing.
+- If the tank may have stood dry in that span, the second span that ends at the last known level of an
+  earlier day is taken too. That goes on while the span just taken may have stood dry, whether or not
+  it gave a rate. The signs are the first span's two: a fill of nine tenths of the tank, or a run-out.
 - Each day's burn is rounded up to a tenth of a gallon. A tank is dry on a day that it ends at 0.
 - A household is listed if its level at the next round would be under its reserve. That's a tenth of
   the tank, plus the lesser of a quarter tank and 15% of the burn since the last known level.

@@ -113,7 +113,7 @@ tank checked.
 eighth of the tank. The default winter then ends like this.
 
     The new version missed 0, with 191 on its lists in all.
-    The office made 57 calls.
+    The office made 58 calls.
 
 With `--households 10000`, oil is needed 24,554 times. The invented gauges never stick, and everyone
 answers, so a real office should expect to gain less than this.
@@ -121,7 +121,7 @@ answers, so a real office should expect to gain less than this.
 | The new version | Missed | On its lists in all | Calls |
 |-|-:|-:|-:|
 | Without `--ring` | 546 | 97,110 | 0 |
-| With it | 21 | 94,421 | 24,329 |
+| With it | 19 | 94,660 | 24,280 |
 
 ## The records
 A folder has four CSV files, as in example/, and may have readings.csv too.

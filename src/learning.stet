@@ -43,10 +43,29 @@ const least_evidence = 300
 const least_for_gauge = 600
 
 // Running totals since the opening, on a morning when the level was known and not just estimated.
-// `large_fills` counts those that found the tank nearly empty.
-data Mark { day: Size, is_reading: Bool, cold: Size, burned: Gallons, large_fills: Size }
+// `large_fills` counts those that found the tank nearly empty, and `last_run_out` is the latest day
+// so far with a reading of 0, or else the opening's.
+data Mark {
+  day: Size,
+  is_reading: Bool,
+  cold: Size,
+  burned: Gallons,
+  large_fills: Size,
+  last_run_out: Size,
+}
 
-const opening = Mark { day: 0, is_reading: false, cold: 0, burned: 0, large_fills: 0 }
+const opening = Mark {
+  day: 0,
+  is_reading: false,
+  cold: 0,
+  burned: 0,
+  large_fills: 0,
+  last_run_out: 0,
+}
+
+fn Mark.may_have_stood_dry_since(self, earlier: Mark) -> Bool {
+  @large_fills > earlier.large_fills or @last_run_out > earlier.day
+}
 
 spec fn cold_before(days: [Day], at: Int) -> Int {
   days.first_items(max(at, 0)).sum(day => day.cold)
@@ -96,6 +115,8 @@ spec fn is_mark_of(mark: Mark, household: Household, days: [Day]) -> Bool {
     and mark.cold == cold_before(days, mark.day)
     and mark.burned.units == burned_before_known(household, days, mark.day)
     and mark.large_fills == large_fills_through(household, days, mark.day)
+    and mark.last_run_out
+      == (days[..mark.day + 1].find_last_where(past => past.reading == 0) else 0)
 }
 
 spec fn are_marks(known: [Mark], household: Household, days: [Day]) -> Bool {
@@ -119,13 +140,14 @@ fn marks(household: Household, days: [Day]) -> List<Mark> {
   claim are_marks(result, household, days)
 
   var found: List<Mark> = [opening]
-  var cold = 0, supplied = household.opening_gallons, large_fills = 0
+  var cold = 0, supplied = household.opening_gallons, large_fills = 0, last_run_out = 0
   for done, day in days {
     invariant cold == days[..done].sum(seen => seen.cold)
     invariant supplied.units
       == household.opening_gallons.units + days[..done].sum(seen => seen.delivered.units)
 
     invariant large_fills == days[..done].count(seen => shows_nearly_empty(seen, household))
+    invariant last_run_out == (days[..done].find_last_where(seen => seen.reading == 0) else 0)
     invariant every number in 1..found.size {
       found[number].day < done and is_mark_of(found[number], household, days)
     }
@@ -136,12 +158,14 @@ fn marks(household: Household, days: [Day]) -> List<Mark> {
       }
     }
 
+    if day.reading == 0 { last_run_out = done }
     if day.is_filled {
       if day.delivered * 10 >= household.tank_gallons * 9 { large_fills += 1 }
       burned = supplied + day.delivered - household.tank_gallons
-      found.push(Mark { day: done, is_reading: false, cold, burned, large_fills })
+      found.push(Mark { day: done, is_reading: false, cold, burned, large_fills, last_run_out })
     } else if day.reading is some(level) {
-      found.push(Mark { day: done, is_reading: true, cold, burned: supplied - level, large_fills })
+      burned = supplied - level
+      found.push(Mark { day: done, is_reading: true, cold, burned, large_fills, last_run_out })
     }
 
     supplied += day.delivered
@@ -253,8 +277,7 @@ fn rate_from_fills(household: Household, days: [Day], known: [Mark]) -> Rate {
   proof compare_with_starting_burn(household, degree_days)
 
   // A gauge that read low looks like thrift over a short span, and a tank that stood dry over any.
-  ran_out = days[earlier.day + 1..latest.day + 1].any(day => day.reading == 0)
-  is_doubtful = cold < memory or latest.large_fills > earlier.large_fills or ran_out
+  is_doubtful = cold < memory or latest.may_have_stood_dry_since(earlier)
 
   spec first = span_start(days, latest.day)
   prove days.find_last_where(day => day.is_filled) == latest.day
@@ -275,6 +298,111 @@ fn rate_from_fills(household: Household, days: [Day], known: [Mark]) -> Rate {
   Rate { gallons: max(gallons, at_starting_rate.div(2, :up)), degree_days }
 }
 
+spec fn is_known_long_before(days: [Day], at: Int, last: Int) -> Bool {
+  days.get(at) is some(day)
+    and day.has_known_level()
+    and cold_before(days, last) - cold_before(days, at) >= 600
+}
+
+spec fn second_start(days: [Day], last: Int) -> Int {
+  claim result == -1 or is_known_long_before(days, result, last)
+  claim every at in result + 1..days.size { not is_known_long_before(days, at, last) }
+
+  range_list(0, days.size).find_last_where(at => is_known_long_before(days, at, last)) else -1
+}
+
+spec fn second_burn(household: Household, days: [Day], last: Int) -> Int {
+  burned_in_span(household, days, second_start(days, last), last)
+}
+
+spec fn second_cold(days: [Day], last: Int) -> Int {
+  cold_before(days, last) - cold_before(days, second_start(days, last))
+}
+
+spec fn is_stepped_back_from(household: Household, days: [Day], last: Int) -> Bool {
+  may_have_stood_dry(household, days, second_start(days, last), last)
+}
+
+// Whether a second span ends on this day, has a reading at either end, and is reached by stepping
+// back from every later known level.
+spec fn gives_second_rate(household: Household, days: [Day], last: Int) -> Bool {
+  days.get(last) is some(day)
+    and day.has_known_level()
+    and cold_before(days, last) >= 600
+    and (not day.is_filled or days.get(second_start(days, last))?.is_filled == false)
+    and every later in last + 1..days.size {
+      if days[later].has_known_level() { is_stepped_back_from(household, days, later) }
+    }
+}
+
+spec fn Rate.is_second_rate(self, household: Household, days: [Day], last: Int) -> Bool {
+  gives_second_rate(household, days, last)
+    and @gallons.units == second_burn(household, days, last)
+    and @degree_days == second_cold(days, last)
+}
+
+// Whether this is at least as fast as any second rate whose span ends on this day.
+spec fn Rate.keeps_up_with(self, household: Household, days: [Day], last: Int) -> Bool {
+  not gives_second_rate(household, days, last)
+    or @gallons.units * second_cold(days, last) >= second_burn(household, days, last) * @degree_days
+}
+
+// Whether this is the fastest of `first` and all the second rates.
+spec fn Rate.is_fastest(self, first: Rate, household: Household, days: [Day]) -> Bool {
+  not @is_slower_than(first)
+    and (every last in 0..days.size { @keeps_up_with(household, days, last) })
+    and (self == first or any last in 0..days.size { @is_second_rate(household, days, last) })
+}
+
+// Gauges stick, so readings can only speed the rate up.
+fn sped_up(first: Rate, household: Household, days: [Day], known: [Mark]) -> Rate {
+  proved require are_marks(known, household, days)
+
+  claim result.is_fastest(first, household, days)
+
+  var fastest = first, start = known.size - 1
+  for end in reverse 1..known.size {
+    invariant 0 <= start < known.size
+    invariant every number in start + 1..known.size {
+      known[end - 1].cold - known[number].cold < 600
+    }
+
+    invariant every number in end..known.size {
+      is_stepped_back_from(household, days, known[number].day)
+    }
+
+    invariant every number in end..known.size {
+      fastest.keeps_up_with(household, days, known[number].day)
+    }
+
+    invariant not fastest.is_slower_than(first)
+    invariant fastest == first
+      or any last in 0..days.size { fastest.is_second_rate(household, days, last) }
+
+    latest = known[end]
+    proof marks_grow_colder(household, days, known)
+    start = known[..start + 1].find_last_where(mark => latest.cold - mark.cold >= least_for_gauge)
+      else break
+    earlier = known[start]
+    proof marks_give_second_span(household, days, known, start, end)
+
+    (gallons, degree_days) = (latest.burned - earlier.burned, latest.cold - earlier.cold)
+    if (latest.is_reading or earlier.is_reading) and gallons >= fastest.burn(degree_days) {
+      second = Rate { gallons, degree_days }
+      proof second.stays_ahead(fastest, household, days)
+      prove second.is_second_rate(household, days, latest.day)
+      fastest = second
+    }
+
+    prove fastest.keeps_up_with(household, days, latest.day)
+
+    // Days without oil look like thrift, so such a span mustn't undo what the one before it showed.
+    if not latest.may_have_stood_dry_since(earlier) { break }
+  }
+
+  fastest
+}
+
 pub fn learn(household: Household, days: [Day]) -> Rate {
   // Partial deliveries alone teach nothing.
   claim if days.all(day => not day.has_known_level()) {
@@ -287,6 +415,8 @@ pub fn learn(household: Household, days: [Day]) -> Rate {
     result == first
       or (days.any(day => day.reading is not none) and not result.is_slower_than(first))
   }
+
+  claim result.is_fastest(rate_from_fills(household, days, marks(household, days)), household, days)
 
   // No records can make a home seem to burn less than half of what was first thought.
   claim 2 * result.gallons.units * household.k_factor.units >= 1000 * result.degree_days
@@ -308,16 +438,7 @@ pub fn learn(household: Household, days: [Day]) -> Rate {
   known = marks(household, days)
   from_fills = rate_from_fills(household, days, known)
   proof from_fills.is_cautious(household, days)
-  latest = known[known.size - 1]
-  earlier =
-    known.last_where(mark => latest.cold - mark.cold >= least_for_gauge) else return from_fills
-  if not latest.is_reading and not earlier.is_reading { return from_fills }
-
-  // Gauges stick, so a reading can only speed the rate up.
-  (gallons, degree_days) = (latest.burned - earlier.burned, latest.cold - earlier.cold)
-  if gallons < from_fills.burn(degree_days) { return from_fills }
-
-  from_gauge = Rate { gallons, degree_days }
-  proof from_gauge.stays_ahead_of_start(from_fills, household)
-  from_gauge
+  fastest = sped_up(from_fills, household, days, known)
+  proof fastest.stays_ahead_of_start(from_fills, household)
+  fastest
 }

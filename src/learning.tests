@@ -86,6 +86,13 @@ test "a span can't slow the rate if the home ran out after its first day, and by
   expect learned(200, fills, [(61, 0)]) == 4.25
 }
 
+test "a span that may have stood dry is stepped back from, even if it gives no rate" {
+  // The reading shows a K-factor of 3. The later spans are from fill to fill, or show less.
+  fills = [slip(1, 21, 200, :full), slip(2, 60, 180, :full), slip(3, 95, 180, :full)]
+  expect learned(200, fills, [(20, 0)]) == 3
+  expect learned(200, fills[..2] + [slip(3, 95, 179.9, :full)], [(20, 0)]) == 5
+}
+
 test "however often a home runs out, reporting it never makes it seem to burn less" {
   var rng = random.new(1)
   for _ in 0..500 {

@@ -74,14 +74,24 @@ fn Case.known_levels(self) -> List<Level> {
 }
 
 fn Case.rate(self) -> (Int, Int) {
-  (oil, lasts) = @first_rate()
+  var rate = @first_rate()
   levels = @known_levels()
-  end = levels[levels.size - 1]
-  start = levels.last_where(one => @cold(one.on, end.on) >= 600) else return (oil, lasts)
-  added = @known().sum(one => if start.adds_from <= one.on < end.adds_from { @oil(one) } else { 0 })
-  (burned, cold) = (start.oil + added - end.oil, @cold(start.on, end.on))
-  is_faster = (start.is_reading or end.is_reading) and burned * lasts > oil * cold
-  if is_faster { (burned, cold) } else { (oil, lasts) }
+  var end = levels[levels.size - 1]
+  loop {
+    start = levels.last_where(one => @cold(one.on, end.on) >= 600) else return rate
+    added =
+      @known().sum(one => if start.adds_from <= one.on < end.adds_from { @oil(one) } else { 0 })
+    (burned, cold) = (start.oil + added - end.oil, @cold(start.on, end.on))
+    if (start.is_reading or end.is_reading) and burned * rate.1 > rate.0 * cold {
+      rate = (burned, cold)
+    }
+
+    ran_out = @readings.any(one => start.on < one.on <= end.on and @shown(one) == 0)
+    nearly_empty =
+      @last_fill(on => start.adds_from <= on < end.adds_from and 10 * @oil_on(on) >= 9 * @capacity)
+    if not ran_out and nearly_empty is none { return rate }
+    end = levels.last_where(one => one.on < end.on) else return rate
+  }
 }
 
 pub data Outlook { forecast: Forecast, next_level: Int, last_known: Date, is_rung: Bool }

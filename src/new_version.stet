@@ -221,4 +221,10 @@ pub proof fn run_out_never_slows_the_rate(
       and learning.learn(account.household, with_run_out) returns now {
     not now.is_slower_than(was)
   }
+
+  if diary.write(account, weather, round) returns days
+      and diary.write(reported, weather, round) returns with_run_out
+      and (every at, past in days { at < day or not past.has_known_level() }) {
+    learning.later_run_outs_never_slow(account.household, days, with_run_out)
+  }
 }

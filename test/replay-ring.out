@@ -51,4 +51,4 @@ Round       Household    Dry on      Left waiting  Reviewed  Notes
 A household needed oil before the next round 40 times.
 The old version missed 23, with 82 on its lists in all.
 The new version missed 0, with 191 on its lists in all.
-The office made 57 calls.
+The office made 58 calls.

@@ -34,13 +34,19 @@ proof fn Rate.stays_ahead_of_start(self, slower: Rate, household: Household) {
   }
 }
 
-pub spec fn are_same_but_unread(days: [Day], unread: [Day]) -> Bool {
-  days.size == unread.size and every at, day in unread {
-    day.reading is none
+// Whether two histories differ only in their readings, and `days` has every run-out that `other`
+// has.
+spec fn has_all_run_outs(days: [Day], other: [Day]) -> Bool {
+  days.size == other.size and every at, day in other {
+    (day.reading != 0 or days[at].reading == 0)
       and day.cold == days[at].cold
       and day.delivered == days[at].delivered
       and day.is_filled == days[at].is_filled
   }
+}
+
+pub spec fn are_same_but_unread(days: [Day], unread: [Day]) -> Bool {
+  has_all_run_outs(days, unread) and every day in unread { day.reading is none }
 }
 
 pub proof fn readings_never_slow(household: Household, days: [Day], unread: [Day]) {
@@ -64,43 +70,160 @@ pub proof fn readings_never_slow(household: Household, days: [Day], unread: [Day
 proof fn run_outs_never_slow(
   household: Household,
   days: [Day],
-  unread: [Day],
+  other: [Day],
   ours: Rate,
   theirs: Rate,
 ) {
-  require are_same_but_unread(days, unread)
-  require ours.is_from_fills(household, days), theirs.is_from_fills(household, unread)
+  require has_all_run_outs(days, other)
+  require ours.is_from_fills(household, days), theirs.is_from_fills(household, other)
 
   claim not ours.is_slower_than(theirs)
 
-  prove days.find_last_where(day => day.is_filled) == unread.find_last_where(day => day.is_filled)
+  prove days.find_last_where(day => day.is_filled) == other.find_last_where(day => day.is_filled)
 
   last = days.find_last_where(day => day.is_filled) else return
-  prove every at in -1..days.size { has_same_totals(household, days, unread, at) } by {
-    totals_ignore_readings(household, days, unread, at)
+  prove every at in -1..days.size { has_same_totals(household, days, other, at) } by {
+    totals_ignore_readings(household, days, other, at)
   }
 
   first = span_start(days, last)
-  prove first == span_start(unread, last)
+  prove first == span_start(other, last)
   prove burned_in_span(household, days, first, last)
-    == burned_in_span(household, unread, first, last)
+    == burned_in_span(household, other, first, last)
 
   // So the span is the same, and a run-out can only add to the doubt about it.
-  prove if may_have_stood_dry(household, unread, first, last) {
+  prove if may_have_stood_dry(household, other, first, last) {
     may_have_stood_dry(household, days, first, last)
   }
 }
 
-spec fn has_same_totals(household: Household, days: [Day], unread: [Day], at: Int) -> Bool {
-  cold_before(days, at) == cold_before(unread, at)
-    and burned_before_fill(household, days, at) == burned_before_fill(household, unread, at)
-    and large_fills_through(household, days, at) == large_fills_through(household, unread, at)
+spec fn has_same_totals(household: Household, days: [Day], other: [Day], at: Int) -> Bool {
+  cold_before(days, at) == cold_before(other, at)
+    and burned_before_fill(household, days, at) == burned_before_fill(household, other, at)
+    and days.first_items(max(at, 0)).sum(day => day.delivered.units)
+      == other.first_items(max(at, 0)).sum(day => day.delivered.units)
+    and large_fills_through(household, days, at) == large_fills_through(household, other, at)
 }
 
-proof fn totals_ignore_readings(household: Household, days: [Day], unread: [Day], at: Int) {
-  require are_same_but_unread(days, unread), -1 <= at < days.size
+proof fn totals_ignore_readings(household: Household, days: [Day], other: [Day], at: Int) {
+  require has_all_run_outs(days, other), -1 <= at < days.size
 
-  claim has_same_totals(household, days, unread, at)
+  claim has_same_totals(household, days, other, at)
 
-  if at >= 0 { totals_ignore_readings(household, days, unread, at - 1) }
+  if at >= 0 { totals_ignore_readings(household, days, other, at - 1) }
+}
+
+proof fn Rate.stays_ahead(self, slower: Rate, household: Household, days: [Day]) {
+  require not @is_slower_than(slower)
+
+  claim every other: Rate {
+    if not slower.is_slower_than(other) { not @is_slower_than(other) }
+  }
+
+  claim every last in 0..days.size {
+    if slower.keeps_up_with(household, days, last) { @keeps_up_with(household, days, last) }
+  }
+}
+
+proof fn marks_grow_colder(household: Household, days: [Day], known: [Mark]) {
+  require are_marks(known, household, days)
+
+  claim every later in 0..known.size {
+    every number in 0..later { known[number].cold <= known[later].cold }
+  }
+}
+
+proof fn marks_give_second_span(
+  household: Household,
+  days: [Day],
+  known: [Mark],
+  start: Int,
+  end: Int,
+) {
+  require are_marks(known, household, days), 0 <= start < known.size, 1 <= end < known.size
+  require known[end].cold - known[start].cold >= 600
+  require every number in start + 1..known.size { known[end].cold - known[number].cold < 600 }
+
+  spec latest = known[end]
+  spec earlier = known[start]
+  claim second_burn(household, days, latest.day) == latest.burned.units - earlier.burned.units
+  claim second_cold(days, latest.day) == latest.cold - earlier.cold
+  claim is_stepped_back_from(household, days, latest.day)
+    == latest.may_have_stood_dry_since(earlier)
+  claim (days.get(second_start(days, latest.day))?.is_filled == false) == earlier.is_reading
+
+  prove second_start(days, latest.day) == if start == 0 { -1 } else { earlier.day }
+}
+
+// Whether `reported` is `days`, but for any run-outs that are later than the last known level.
+pub spec fn adds_later_run_outs(days: [Day], reported: [Day]) -> Bool {
+  has_all_run_outs(reported, days) and every at, day in reported {
+    day.reading == days[at].reading
+      or (day.reading == 0 and every later in at..days.size { not days[later].has_known_level() })
+  }
+}
+
+pub proof fn later_run_outs_never_slow(household: Household, days: [Day], reported: [Day]) {
+  require adds_later_run_outs(days, reported)
+
+  claim if learn(household, days) returns was and learn(household, reported) returns now {
+    not now.is_slower_than(was)
+  }
+
+  if learn(household, days) returns was and learn(household, reported) returns _ {
+    prove every ours: Rate, theirs: Rate {
+      if ours.is_from_fills(household, reported) and theirs.is_from_fills(household, days) {
+        not ours.is_slower_than(theirs)
+      }
+    } by {
+      run_outs_never_slow(household, reported, days, ours, theirs)
+    }
+
+    prove every last in 0..days.size {
+      if was.is_second_rate(household, days, last) { was.is_second_rate(household, reported, last) }
+    } by {
+      was.stays_a_second_rate(household, days, reported, last)
+    }
+  }
+}
+
+proof fn Rate.stays_a_second_rate(
+  self,
+  household: Household,
+  days: [Day],
+  reported: [Day],
+  last: Int,
+) {
+  require adds_later_run_outs(days, reported), @is_second_rate(household, days, last)
+
+  claim @is_second_rate(household, reported, last)
+
+  prove every at in -1..days.size { has_same_totals(household, reported, days, at) } by {
+    totals_ignore_readings(household, reported, days, at)
+  }
+
+  second_span_stays(household, days, reported, last)
+  prove every later in last + 1..days.size {
+    if reported[later].has_known_level() { is_stepped_back_from(household, reported, later) }
+  } by {
+    if days[later].has_known_level() { second_span_stays(household, days, reported, later) }
+  }
+}
+
+proof fn second_span_stays(household: Household, days: [Day], reported: [Day], last: Int) {
+  require adds_later_run_outs(days, reported), 0 <= last < days.size, days[last].has_known_level()
+
+  claim second_start(reported, last) == second_start(days, last)
+  claim second_burn(household, reported, last) == second_burn(household, days, last)
+  claim is_stepped_back_from(household, reported, last)
+    == is_stepped_back_from(household, days, last)
+
+  prove every at in -1..days.size { has_same_totals(household, reported, days, at) } by {
+    totals_ignore_readings(household, reported, days, at)
+  }
+
+  prove every at in 0..=last { reported[at].reading == days[at].reading }
+  prove every at in 0..days.size {
+    is_known_long_before(reported, at, last) == is_known_long_before(days, at, last)
+  }
 }
