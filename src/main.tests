@@ -165,7 +165,7 @@ fn write_rows(sheet: Sheet, example: [u8], rows: [Text]) {
 }
 
 fn SteadyOffice.expect_review(self, on: Str, report: Str) {
-  days = List.filled_by(90, number => "{day(number - 31)},{70 - @cold},{60 - @cold}")
+  days = List.filled_by(100, number => "{day(number - 31)},{70 - @cold},{60 - @cold}")
   with_example(() => {
     write_rows(:households, households, @homes)
     write_rows(:weather, weather, days)
@@ -283,6 +283,47 @@ test "no span slows the rate if it counts a fill of nine tenths of the tank" wit
       H4 Dang           36  7.50  2027-02-25  yes         0  5.00  2027-02-19  yes                 partial fill
 
       On both delivery lists, and expected to last: none
+      """,
+  )
+}
+
+test "a span with seven days away may speed the rate up, but not slow it" with scenarios {
+  // H2 has just six, since two of its absences overlap and its fill's day isn't counted. H3's seven
+  // are apart, and H4's span speeds its rate up.
+  office = SteadyOffice {
+    cold: 40,
+    homes: [
+      "H1,Ames,250,2026-12-01,250,5", "H2,Baptiste,250,2026-12-21,250,5",
+      "H3,Cyr,250,2026-12-21,250,5", "H4,Dang,250,2026-12-21,250,10",
+    ],
+    deliveries: [
+      "S1,H1,2027-01-30,2027-01-30,180,full", "S2,H2,2027-01-30,2027-01-30,220,full",
+      "S3,H3,2027-01-30,2027-01-30,220,full", "S4,H4,2027-01-30,2027-01-30,220,full",
+    ],
+    away: [
+      "H1,2026-12-01,2027-01-29", "H2,2026-12-24,2026-12-27", "H2,2026-12-26,2026-12-28",
+      "H2,2027-01-29,2027-01-30", "H3,2026-12-24,2026-12-28", "H3,2027-01-28,2027-01-29",
+      "H4,2026-12-24,2026-12-30",
+    ],
+  }
+
+  office.expect_review(
+    "2027-02-25 --ring",
+    """
+      Round of 2027-02-25, with the next on 2027-03-04
+      Of 4 households, the old version lists 0, the new 2, and both 0.
+
+      Review list, most urgent first: 2
+      Household  Old gal     K  Dry on  List  New gal     K  Dry on      List  Left waiting  Notes
+      H1 Ames        111  7.50  -       no         42  5.00  2027-03-02  yes   by OLD        absence
+      H3 Cyr          80  6.14  -       no         42  5.00  2027-03-02  yes   by OLD        absence
+
+      On both delivery lists, and expected to last: none
+
+      Ring for a reading: 2
+      Household    New gal  Last known
+      H4 Dang           99  2027-01-30
+      H2 Baptiste      100  2027-01-30
       """,
   )
 }
