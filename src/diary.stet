@@ -12,8 +12,13 @@ const setback = 10
 
 // `cold` is the degree days that the home was heated against. A reading comes before the day's
 // deliveries, and they come before its burn.
-pub data Day { cold: Size, delivered: Gallons, is_filled: Bool, reading: Gallons? = none }
-  where delivered >= 0
+pub data Day {
+  cold: Size,
+  delivered: Gallons,
+  is_filled: Bool,
+  reading: Gallons? = none,
+  is_away: Bool = false,
+} where delivered >= 0
 
 pub fn Day.has_known_level(self) -> Bool { @is_filled or @reading is not none }
 
@@ -21,15 +26,18 @@ spec fn counts_on(slip: Slip, account: Account, round: Round, day: Int) -> Bool 
   slip.received <= round.date and time.days_between(account.household.opened, slip.delivered) == day
 }
 
+spec fn was_away_on(account: Account, round: Round, day: Int) -> Bool {
+  opened = account.household.opened
+  day < time.days_between(opened, round.date) and account.absences.any(away => {
+    time.days_between(opened, away.first_day) <= day <= time.days_between(opened, away.last_day)
+  })
+}
+
 // The cold that the home was heated against, so many days after its opening.
 pub spec fn cold_on(account: Account, weather: Weather, round: Round, day: Int) -> Int {
   opened = account.household.opened
   outdoors = weather.total_at(opened, day + 1) - weather.total_at(opened, day)
-  was_away = day < time.days_between(opened, round.date) and account.absences.any(away => {
-    time.days_between(opened, away.first_day) <= day <= time.days_between(opened, away.last_day)
-  })
-
-  if was_away { max(outdoors - 10, 0) } else { outdoors }
+  if was_away_on(account, round, day) { max(outdoors - 10, 0) } else { outdoors }
 }
 
 pub spec fn reading_on(account: Account, round: Round, day: Int) -> Gallons? {
@@ -44,6 +52,7 @@ pub fn write(account: Account, weather: Weather, round: Round) -> List<Day> {
   claim result.size == time.days_between(account.household.opened, round.next)
   claim every at, day in result { day.cold == cold_on(account, weather, round, at) }
   claim every at, day in result { day.reading == reading_on(account, round, at) }
+  claim every at, day in result { day.is_away == was_away_on(account, round, at) }
 
   // Each slip that has arrived counts on its delivery date, and on no other.
   claim every at, day in result {
@@ -128,6 +137,7 @@ fn days_without_deliveries(account: Account, weather: Weather, round: Round) -> 
   claim result.size == time.days_between(account.household.opened, round.next)
   claim every at, day in result {
     day.cold == cold_on(account, weather, round, at)
+      and day.is_away == was_away_on(account, round, at)
       and day.delivered == 0
       and not day.has_known_level()
   }
@@ -138,8 +148,8 @@ fn days_without_deliveries(account: Account, weather: Weather, round: Round) -> 
     date = Date.from_day_number(opened.day_number() + at)
 
     // People come home early, so an absence only counts once it has happened.
-    was_away = date < round.date and account.is_away(date)
-    cold = if was_away { max(outdoors[at] - setback, 0) } else { outdoors[at] }
-    Day { cold, delivered: 0, is_filled: false }
+    is_away = date < round.date and account.is_away(date)
+    cold = if is_away { max(outdoors[at] - setback, 0) } else { outdoors[at] }
+    Day { cold, delivered: 0, is_filled: false, is_away }
   })
 }

@@ -435,6 +435,12 @@ pub fn learn(household: Household, days: [Day]) -> Rate {
     }
   }
 
+  // Nor does it seem to burn any less for a span with seven or more days away.
+  claim if result.is_slower_than_start(household) {
+    days.find_last_where(day => day.is_filled) is some(last)
+      and days[max(span_start(days, last), 0)..last].count(day => day.is_away) < 7
+  }
+
   known = marks(household, days)
   from_fills = rate_from_fills(household, days, known)
   proof from_fills.is_cautious(household, days)

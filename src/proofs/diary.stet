@@ -10,6 +10,7 @@ pub proof fn arrival_changes_no_day(a: Account, b: Account, weather: Weather, ro
 
   prove every day: Int {
     cold_on(a, weather, round, day) == cold_on(b, weather, round, day)
+      and was_away_on(a, round, day) == was_away_on(b, round, day)
       and reading_on(a, round, day) == reading_on(b, round, day)
       and same_deliveries_on(a, b, round, day, a.slips.size)
   } by {
