@@ -19,8 +19,9 @@
 13. The rows that `--top` shows have the same cells, and are in the same order, as without it.
 14. A shortened review list says truly how many households it shows, and how many the whole list has.
 15. Entering a run-out that's later than a home's last known level never makes it seem to burn less.
+16. A span with seven or more days away never makes a home seem to burn less than we first thought.
 
-Rules 1, 2 and 5 bind only the new version, and 7, 8, 11, 12 and 15 are about its estimates.
+Rules 1, 2 and 5 bind only the new version, and 7, 8, 11, 12, 15 and 16 are about its estimates.
 
 ## Other rules
 The new version:
@@ -45,6 +46,8 @@ The new version:
 - So it is with a span of any length, if it counts the oil of a day that has a `full` slip, and whose
   deliveries total at least nine tenths of the tank. The fill that begins a span isn't counted in it.
 - So it is too if the span has a reading of 0 after its first day, and on or before its last.
+- And so it is if the span has seven or more days away, from its first day to the eve of its last.
+  Each day counts once, and they needn't be consecutive.
 - A second span runs to the last known level, from the latest one at least 600 degree days before it.
   If there's such a pair, and either is a reading, its oil over its degree days is a second rate. The
   fastest rate is used, so a pair that shows no oil burned, or oil gained, changes nothing.

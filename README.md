@@ -38,9 +38,9 @@ The default winter's replay ends like this.
 
     A household needed oil before the next round 40 times.
     The old version missed 23, with 82 on its lists in all.
-    The new version missed 0, with 204 on its lists in all.
+    The new version missed 0, with 206 on its lists in all.
 
-With 10,000 households the new one misses about 1 need in 45, and hardly any of those are on the
+With 10,000 households the new one misses about 1 need in 46, and hardly any of those are on the
 review list. That's mostly because no record shows that a home has begun to burn more, until its
 next fill. Ringing for gauge readings finds most of them.
 
@@ -120,8 +120,8 @@ answers, so a real office should expect to gain less than this.
 
 | The new version | Missed | On its lists in all | Calls |
 |-|-:|-:|-:|
-| Without `--ring` | 546 | 97,110 | 0 |
-| With it | 19 | 94,660 | 24,280 |
+| Without `--ring` | 536 | 97,414 | 0 |
+| With it | 18 | 94,879 | 24,255 |
 
 ## The records
 A folder has four CSV files, as in example/, and may have readings.csv too.

@@ -42,6 +42,9 @@ const memory = 1500
 const least_evidence = 300
 const least_for_gauge = 600
 
+// In days.
+const long_absence = 7
+
 // Running totals since the opening, on a morning when the level was known and not just estimated.
 // `large_fills` counts those that found the tank nearly empty, and `last_run_out` is the latest day
 // so far with a reading of 0, or else the opening's.
@@ -201,14 +204,14 @@ spec fn Rate.is_slower_than_start(self, household: Household) -> Bool {
   @gallons.units * household.k_factor.units < 1000 * @degree_days
 }
 
-// Whether this is the rate to learn from `burned` tenths of a gallon in `cold` degree days,
-// during which the tank may have stood dry.
+// Whether this is the rate to learn from `burned` tenths of a gallon in `cold` degree days, during
+// which the home may have gone unheated, for want of oil or of people.
 spec fn Rate.is_learned_from(
   self,
   household: Household,
   burned: Int,
   cold: Int,
-  was_emptied: Bool,
+  was_unheated: Bool,
 ) -> Bool {
   degree_days = max(cold, 300)
   tenths = max(
@@ -216,7 +219,7 @@ spec fn Rate.is_learned_from(
     starting_burn(household, degree_days).ceil_div(2),
   )
 
-  if (cold < 1500 or was_emptied) and tenths * household.k_factor.units < 1000 * degree_days {
+  if (cold < 1500 or was_unheated) and tenths * household.k_factor.units < 1000 * degree_days {
     @gallons == 100 and @degree_days == household.k_factor.units
   } else {
     @gallons.units == tenths and @degree_days == degree_days
@@ -240,6 +243,12 @@ spec fn may_have_stood_dry(household: Household, days: [Day], first: Int, last: 
     or any at, day in days { max(first, 0) < at <= last and day.reading == 0 }
 }
 
+spec fn has_week_away(days: [Day], first: Int, last: Int) -> Bool {
+  0 <= last < days.size
+    and first < last
+    and days[max(first, 0)..last].count(day => day.is_away) >= 7
+}
+
 spec fn burned_in_span(household: Household, days: [Day], first: Int, last: Int) -> Int {
   burned_before_known(household, days, last) - burned_before_known(household, days, first)
 }
@@ -254,7 +263,7 @@ spec fn Rate.is_from_fills(self, household: Household, days: [Day]) -> Bool {
     household,
     burned_in_span(household, days, first, last),
     cold_before(days, last) - cold_before(days, first),
-    may_have_stood_dry(household, days, first, last),
+    may_have_stood_dry(household, days, first, last) or has_week_away(days, first, last),
   )
 }
 
@@ -276,8 +285,10 @@ fn rate_from_fills(household: Household, days: [Day], known: [Mark]) -> Rate {
   at_starting_rate = start.burn(degree_days)
   proof compare_with_starting_burn(household, degree_days)
 
-  // A gauge that read low looks like thrift over a short span, and a tank that stood dry over any.
-  is_doubtful = cold < memory or latest.may_have_stood_dry_since(earlier)
+  // A gauge that read low looks like thrift over a short span. Over any span, so does a tank that
+  // stood dry, or an empty home with its heat turned well down.
+  was_long_away = days[earlier.day..latest.day].count(day => day.is_away) >= long_absence
+  is_doubtful = cold < memory or latest.may_have_stood_dry_since(earlier) or was_long_away
 
   spec first = span_start(days, latest.day)
   prove days.find_last_where(day => day.is_filled) == latest.day
@@ -290,7 +301,9 @@ fn rate_from_fills(household: Household, days: [Day], known: [Mark]) -> Rate {
   prove burned_in_span(household, days, first, latest.day)
     == latest.burned.units - earlier.burned.units
   prove cold == cold_before(days, latest.day) - cold_before(days, first)
-  prove is_doubtful == (cold < 1500 or may_have_stood_dry(household, days, first, latest.day))
+  prove latest.may_have_stood_dry_since(earlier)
+    == may_have_stood_dry(household, days, first, latest.day)
+  prove was_long_away == has_week_away(days, first, latest.day)
 
   if is_doubtful and gallons < at_starting_rate { return start }
 

@@ -2,7 +2,7 @@ import random
 import ./account { Slip }
 import ./cases
 import ./diary
-import ./samples { absence, account_with, slip, steady_cold, week_from }
+import ./samples { absence, account_with, slip, steady_cold, weather_of, week_from }
 
 // The K-factor that's learned by day 100, from a start of 5, at 30 degree days a day.
 fn learned(opening_gallons: Gallons, slips: [Slip], readings: [(Int, Gallons)] = []) -> KFactor {
@@ -59,6 +59,17 @@ test "an absence isn't mistaken for thrift" {
   account.absences.push(absence(0, 29))
   expect learn(account.household, diary.write(account, steady_cold(), week_from(40))).k_factor()
     == 5
+}
+
+test "days away are counted from a span's first day to the eve of its last, however mild" {
+  // The span is from day 10 to day 70, and the days away have no degree days to lose.
+  weather = weather_of(List.filled_by(110, on => if on < 17 or on > 62 { 0 } else { 40 }))
+  first_day = each(9, 10, 63, 64)
+  var account =
+    account_with(200, [slip(1, 10, 10, :full), slip(2, 40, 100, :partial), slip(3, 70, 100, :full)])
+  account.absences.push(absence(first_day, first_day + 6))
+  learned_rate = learn(account.household, diary.write(account, weather, week_from(100)))
+  expect learned_rate.k_factor() == if first_day is 10 | 63 { 5 } else { 9.2 }
 }
 
 test "a reading speeds the rate up over 600 degree days or more, and never slows it" {

@@ -11,11 +11,14 @@ import ./round { Forecast }
 
 fn Case.known(self) -> List<Delivery> { @deliveries.filter(one => one.arrival() <= @today) }
 
+fn Case.is_away(self, number: Int) -> Bool {
+  number < @today and @absences.any(((first, more)) => first <= number <= first + more)
+}
+
 fn Case.cold(self, start: Int, end: Int) -> Int {
   var total = 0
   for number in start..end {
-    is_away = number < @today and @absences.any(((first, more)) => first <= number <= first + more)
-    total += max(@outdoors(number) - if is_away { 10 } else { 0 }, 0)
+    total += max(@outdoors(number) - if @is_away(number) { 10 } else { 0 }, 0)
   }
 
   total
@@ -51,7 +54,12 @@ fn Case.first_rate(self) -> (Int, Int) {
   (oil, lasts) = (max(burned + (1000 * missing).ceil_div(@k_factor), slowest), cold + missing)
   nearly_empty = @last_fill(on => on > (start else -1) and 10 * @oil_on(on) >= 9 * @capacity)
   ran_out = @readings.any(one => (start else 0) < one.on <= end and @shown(one) == 0)
-  may_slow = cold >= 1500 and nearly_empty is none and not ran_out
+  var days_away = 0
+  for number in (start else 0)..end {
+    if @is_away(number) { days_away += 1 }
+  }
+
+  may_slow = cold >= 1500 and nearly_empty is none and not ran_out and days_away < 7
   if may_slow or oil * @k_factor >= 1000 * lasts { (oil, lasts) } else { (1000, @k_factor) }
 }
 

@@ -18,8 +18,8 @@ Round       Degree days  Old lists  New lists  Reviewed  Need oil  Old misses  N
 2027-02-22          287          5          8         7         3           1           0
 2027-03-01          270          2         12        11         2           2           0
 2027-03-08          237          2          8         7         2           2           0
-2027-03-15          212          3         10         8         2           1           0
-2027-03-22          151          1          6         6         0           0           0
+2027-03-15          212          3         11         9         2           1           0
+2027-03-22          151          1          7         7         0           0           0
 2027-03-29           80          2          4         5         0           0           0
 
 Left off a delivery list, though the tank would have run dry before the next round
@@ -50,4 +50,4 @@ Round       Household    Dry on      Left waiting  Reviewed  Notes
 
 A household needed oil before the next round 40 times.
 The old version missed 23, with 82 on its lists in all.
-The new version missed 0, with 204 on its lists in all.
+The new version missed 0, with 206 on its lists in all.

@@ -8,6 +8,8 @@ proof fn Rate.is_cautious(self, household: Household, days: [Day]) {
   claim if @is_slower_than_start(household) {
     days.find_last_where(day => day.is_filled) is some(last)
       and cold_before(days, last) >= 1500
+      and span_start(days, last) < last
+      and not has_week_away(days, span_start(days, last), last)
       and every at, day in days {
         if shows_nearly_empty(day, household) {
           cold_before(days, last) - cold_before(days, at) >= 1500
@@ -42,6 +44,7 @@ spec fn has_all_run_outs(days: [Day], other: [Day]) -> Bool {
       and day.cold == days[at].cold
       and day.delivered == days[at].delivered
       and day.is_filled == days[at].is_filled
+      and day.is_away == days[at].is_away
   }
 }
 
@@ -90,6 +93,7 @@ proof fn run_outs_never_slow(
   prove first == span_start(other, last)
   prove burned_in_span(household, days, first, last)
     == burned_in_span(household, other, first, last)
+  prove has_week_away(days, first, last) == has_week_away(other, first, last)
 
   // So the span is the same, and a run-out can only add to the doubt about it.
   prove if may_have_stood_dry(household, other, first, last) {
@@ -102,6 +106,8 @@ spec fn has_same_totals(household: Household, days: [Day], other: [Day], at: Int
     and burned_before_fill(household, days, at) == burned_before_fill(household, other, at)
     and days.first_items(max(at, 0)).sum(day => day.delivered.units)
       == other.first_items(max(at, 0)).sum(day => day.delivered.units)
+    and days.first_items(max(at, 0)).count(day => day.is_away)
+      == other.first_items(max(at, 0)).count(day => day.is_away)
     and large_fills_through(household, days, at) == large_fills_through(household, other, at)
 }
 
