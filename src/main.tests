@@ -604,6 +604,36 @@ test "unexplained oil is reviewed, though nobody lists it" with scenarios {
   )
 }
 
+test "one high reading doesn't cancel a low one, though two do" with scenarios {
+  // The round doesn't know H1's last reading. H3 is on the whole list, but can be dropped.
+  office = SteadyOffice {
+    cold: 40,
+    homes: [
+      "H1,Ames,250,2026-12-01,250,8", "H2,Baptiste,250,2026-12-01,250,8",
+      "H3,Cyr,250,2026-12-01,185,8",
+    ],
+    deliveries: [],
+    gauges: [
+      "H1,2026-12-20,20", "H1,2026-12-21,200", "H1,2026-12-23,195", "H2,2026-12-20,20",
+      "H2,2026-12-21,200", "H2,2026-12-22,195",
+    ],
+  }
+
+  office.expect_review(
+    "2026-12-22 --top 1",
+    """
+      Round of 2026-12-22, with the next on 2026-12-29
+      Of 3 households, the old version lists 0, the new 1, and both 0.
+
+      Review list, most urgent first: 1 of 2
+      Household  Old gal     K  Dry on  List  New gal     K  Dry on  List  Left waiting  Notes
+      H1 Ames        145  8.00  -       no        195  8.00  -       no                  reading, unexplained oil
+
+      On both delivery lists, and expected to last: none
+      """,
+  )
+}
+
 test "those within half their burn of running dry are rung, lowest first" with scenarios {
   // H2 has a tenth of a gallon too much, H4 is listed, and H3 ties with H5.
   office = SteadyOffice {
