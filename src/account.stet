@@ -135,6 +135,23 @@ pub fn Account.without_readings(self) -> Account {
   Account { ..self, readings: Map() }
 }
 
+// Leaves out the latest reading that's dated on or before `date`, if there is one.
+pub fn Account.without_latest_reading(self, date: Date) -> Account {
+  claim result.household == @household and identical(result.slips, @slips)
+  claim result.absences == @absences
+  claim every day: Int {
+    last = time.days_between(@household.opened, date)
+    is_latest = day <= last and every later in day + 1..=last { not @readings.has(later) }
+    result.readings.get(day) == if is_latest { none } else { @readings.get(day) }
+  }
+
+  today = time.days_between(@household.opened, date)
+  latest = @readings.keys().filter(day => day <= today).max()
+  var readings = @readings
+  readings.retain((day, _) => day != latest)
+  Account { ..self, readings }
+}
+
 pub fn Account.was_read_between(self, first: Date, last: Date) -> Bool {
   opened = @household.opened
   @readings.any(

@@ -29,3 +29,10 @@ test "of one day's readings, the lowest counts" {
   account.add_reading(day(2), 80)
   expect account.readings == Map.of_pairs([(2, 80), (3, 60)])
 }
+
+test "the latest reading goes by its date, and one that's still to come is passed over" {
+  var account = account_with(50, [])
+  for on in [5, 9, 2] { account.add_reading(day(on), 40) }
+  left = [1, 4, 5, 8, 9].map(on => account.without_latest_reading(day(on)).readings.keys().sorted())
+  expect left == [[2, 5, 9], [5, 9], [2, 9], [2, 9], [2, 5]]
+}

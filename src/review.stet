@@ -53,6 +53,15 @@ pub fn compare(account: Account, weather: Weather, round: Round) -> Comparison {
     result.has_unexplained_oil == (result.newer.dry_on is none and unread.dry_on is not none)
   }
 
+  // So it is if it would run dry without just the latest.
+  claim if new_version.forecast(
+    account.without_latest_reading(round.date),
+    weather,
+    round,
+  ) returns earlier {
+    earlier.dry_on is none or result.newer.dry_on is not none or result.has_unexplained_oil
+  }
+
   // Gauges stick, so a reading mustn't hide a tank that the other records say will be dry.
   newer = new_version.forecast(account, weather, round)
   has_unexplained_oil = newer.dry_on is none

@@ -1,3 +1,6 @@
+import random
+import ./account { Gallons }
+import ./cases
 import ./samples { account_with, day, household, slip, steady_cold, weather_of, week_from }
 
 test "the list has the dry and the disputed, most urgent first" {
@@ -37,6 +40,25 @@ test "a stuck gauge doesn't take a household off the review list" {
     else panic("it should be reviewed")
   expect home.has_unexplained_oil and not home.is_expected_dry()
   expect not home.older.is_listed and not home.newer.is_listed
+}
+
+test "no one reading takes a home with a dry date off even the shortest review list" {
+  var rng = random.new(1)
+  for _ in 0..1000 {
+    case = cases.ordinary(edit rng).with_readings(edit rng)
+    (weather, round) = (case.weather(), case.round())
+    var account = case.account()
+    last_read = account.readings.keys().filter(on => on <= case.today).max() else 0
+    if last_read == case.today or not compare(account, weather, round).is_expected_dry() {
+      continue
+    }
+
+    account.add_reading(
+      case.date(rng.between(last_read + 1, case.today)),
+      Gallons.units(rng.between(0, case.capacity)),
+    )
+    expect shortened(review_list([compare(account, weather, round)], round), 0).size == 1
+  }
 }
 
 test "unexplained oil takes one of a shortened list's places, and the most urgent get the rest" {
