@@ -20,6 +20,7 @@
 14. A shortened review list says truly how many households it shows, and how many the whole list has.
 15. Entering a run-out that's later than a home's last known level never makes it seem to burn less.
 16. A span with seven or more days away never makes a home seem to burn less than we first thought.
+17. A household that would be expected to run dry without its latest reading is on the review list.
 
 Rules 1, 2 and 5 bind only the new version, and 7, 8, 11, 12, 15 and 16 are about its estimates.
 
@@ -77,7 +78,8 @@ Both versions:
 - The review list also has every household that's on just one version's delivery list. It's in order
   of the earlier dry date, and then the lower level.
 - It has a household that the new version gives no dry date, but would with all its readings left
-  out. That's noted `unexplained oil`. Its other cells and its place go by the forecast with readings.
+  out, or with just those of the latest reading day that the round knows. That's noted
+  `unexplained oil`. Its other cells and its place go by the forecast with readings.
 - `--top N` never drops a household that has a dry date from either version, or unexplained oil. Those
   count toward N, wherever they stand. The others are dropped from the end of the list, until N
   households are left or there's no other to drop.

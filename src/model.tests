@@ -140,6 +140,14 @@ pub fn outlook(case: Case) -> Outlook {
   Outlook { forecast, next_level: level, last_known: case.date(known_on), is_rung }
 }
 
+pub fn has_unexplained_oil(case: Case) -> Bool {
+  latest = case.readings.map(one => Int(one.on)).filter(on => on <= case.today).max()
+  earlier = Case { ..case, readings: case.readings.filter(one => one.on != latest) }
+  newer(case).dry_on is none
+    and (newer(Case { ..case, readings: [] }).dry_on is not none
+      or newer(earlier).dry_on is not none)
+}
+
 // Lives through the days as the office did, and posts each slip on the morning that it arrives.
 pub fn older(case: Case) -> Forecast {
   var level = case.opening(), k_factor = Int(case.k_factor), cold_since = 0

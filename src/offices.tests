@@ -62,8 +62,7 @@ pub fn draw(seed: Int, has_readings: Bool) -> Office {
       id,
       older: model.older(case),
       newer: model.newer(case),
-      is_unexplained: model.newer(case).dry_on is none
-        and model.newer(Case { ..case, readings: [] }).dry_on is not none,
+      is_unexplained: model.has_unexplained_oil(case),
     }),
     outlooks: drawn.map(((id, case)) => (id, model.outlook(case))),
   }

@@ -38,6 +38,11 @@ test "each round's counts are those of asking both versions about one household 
           or newer.dry_on is not none
           or new_version.forecast(account.without_readings(), office.weather, round).dry_on
             is not none
+          or new_version.forecast(
+            account.without_latest_reading(round.date),
+            office.weather,
+            round,
+          ).dry_on is not none
           or older.is_listed != newer.is_listed {
         reviewed += 1
       }

@@ -17,7 +17,7 @@ pub data Comparison {
   older: Forecast,
   newer: Forecast,
   circumstances: List<Circumstance>,
-  has_unexplained_oil: Bool = false,  // Only its readings keep the new version from a dry date.
+  has_unexplained_oil: Bool = false,  // Only a reading keeps the new version from a dry date.
 }
 
 pub fn Comparison.forecast(self, version: Version) -> Forecast {
@@ -48,12 +48,12 @@ pub fn compare(account: Account, weather: Weather, round: Round) -> Comparison {
     identical(asked, account) and cold == weather and when == round and older == result.older
   }
 
-  // If it would run dry without its readings, it has a dry date or is marked for review.
+  // If it would run dry without its readings, or without just the latest, it has a dry date or is
+  // marked for review. Nothing else marks it.
   claim if new_version.forecast(account.without_readings(), weather, round) returns unread {
-    result.has_unexplained_oil == (result.newer.dry_on is none and unread.dry_on is not none)
+    unread.dry_on is none or result.newer.dry_on is not none or result.has_unexplained_oil
   }
 
-  // So it is if it would run dry without just the latest.
   claim if new_version.forecast(
     account.without_latest_reading(round.date),
     weather,
@@ -62,14 +62,28 @@ pub fn compare(account: Account, weather: Weather, round: Round) -> Comparison {
     earlier.dry_on is none or result.newer.dry_on is not none or result.has_unexplained_oil
   }
 
+  claim if result.has_unexplained_oil {
+    result.newer.dry_on is none
+      and (new_version.forecast(account.without_readings(), weather, round).dry_on is not none
+        or new_version.forecast(account.without_latest_reading(round.date), weather, round).dry_on
+          is not none)
+  }
+
   // Gauges stick, so a reading mustn't hide a tank that the other records say will be dry.
   newer = new_version.forecast(account, weather, round)
   has_unexplained_oil = newer.dry_on is none
     and not account.readings.is_empty()
-    and new_version.forecast(account.without_readings(), weather, round).dry_on is not none
+    and (new_version.forecast(account.without_readings(), weather, round).dry_on is not none
+      or new_version.forecast(account.without_latest_reading(round.date), weather, round).dry_on
+        is not none)
 
   proof if account.readings.is_empty() and account.without_readings() returns unread {
     new_version.arrival_changes_no_forecast(account, unread, weather, round)
+  }
+
+  proof if account.readings.is_empty()
+      and account.without_latest_reading(round.date) returns earlier {
+    new_version.arrival_changes_no_forecast(account, earlier, weather, round)
   }
 
   Comparison {
