@@ -104,6 +104,44 @@ test "ditto marks don't take a dry household off the review list" with scenarios
   })
 }
 
+test "ditto marks don't lose the reading in a short row" with scenarios {
+  in_last_column = """
+    household,date,gallons,by,note
+    H1,2026-12-21,162.5,Pat,"
+    H2,2026-12-21,31.2,"
+    """
+  before_a_comma = """
+    household,date,gallons,by,note,phone
+    H1,2026-12-20,170,Pat,rang,
+    H1,2026-12-21,162.5,Pat,",
+    H2,2026-12-21,31.2,",
+    """
+
+  with_example(() => {
+    for (line, text) in [(2, in_last_column), (3, before_a_comma)] {
+      write_file("example/readings.csv", text)
+      expect run_command("review example --on 2026-12-21")
+        == refused(1, "readings.csv: line {line}: a quote here seems to run on into the rows below")
+    }
+  })
+}
+
+test "a note may begin with a comma, or have several lines" with scenarios {
+  noted = """
+    household,date,gallons,by,note
+    H1,2026-12-21,162.5,Pat,", as before"
+    H2,2026-12-21,31.2,Pat,"rang twice,
+    then called round"
+    """
+
+  with_example(() => {
+    write_rows(:readings, readings, ["H1,2026-12-21,162.5", "H2,2026-12-21,31.2"])
+    plain = run_command("review example --on 2026-12-21")
+    write_file("example/readings.csv", noted)
+    expect plain.exit_code == 0 and run_command("review example --on 2026-12-21") == plain
+  })
+}
+
 test "a copy with a zero-width space in its number doesn't hide a dry date" with scenarios {
   with_example(() => {
     pasted = "S101\u{200b},H1,2026-12-28,2027-01-06,100,partial\n"
