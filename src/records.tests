@@ -225,6 +225,40 @@ test "wherever two stray quotes fall, every row is read or the file is refused" 
   }
 }
 
+// A line with a ditto mark in any one cell, and up to two cells missing from its end.
+fn with_ditto(line: Str, ditto: Str) -> List<Text> {
+  var found = List<Text>()
+  whole = line.split(',').list()
+  for width in whole.size - 2..=whole.size {
+    for at in 0..width {
+      var cells = copy whole[..width]
+      cells[at] = ditto
+      found.push(cells.join(","))
+    }
+  }
+
+  found
+}
+
+test "wherever two ditto marks fall, even in short rows, every row is read or the file is refused" {
+  sheet = each(Sheet.all)
+  (ditto, line_break) = each((`"`, "\n"), (`"`, "\r\n"), (`" `, "\n"))
+  lines = with_notes(sheet, "Pat,rang").lines().map(line => Text(line))
+  for later in 1..lines.size {
+    for earlier in 0..later {
+      for opening in with_ditto(lines[earlier], ditto) {
+        for closing in with_ditto(lines[later], `"`) {
+          var damaged = copy lines
+          (damaged[earlier], damaged[later]) = (opening, closing)
+          sheets = sheets_with(sheet, "").replacing(sheet, damaged.join(line_break))
+          records = parse(sheets) catch _ { continue }
+          expect records.row_count(sheet) == lines.size - 1
+        }
+      }
+    }
+  }
+}
+
 test "a spreadsheet's note of several lines is allowed" {
   sheet = each(Sheet.all)
   sheets = sheets_with(sheet, another_row(sheet))
