@@ -116,6 +116,8 @@ The records:
   household opens or is for more than the tank holds, and a gap in the weather.
 - Other columns are ignored, and a quoted cell may have several lines. But if two of a row's lines
   each have a whole row's commas, it's refused, since stray quotes have probably joined two rows.
+  So it is if such a cell begins with a comma or a line break, as it does after a ditto mark. Spaces of
+  any kind before that, even tabs, don't matter. That goes for headings, and otherwise blank rows, too.
 - A file that's a link to somewhere outside the folder isn't read.
 - Gallons have at most one decimal place, and a K-factor two. Tanks go up to 100,000 gallons,
   K-factors to 1,000, and temperatures from -150 to 150 °F.

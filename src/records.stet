@@ -102,11 +102,19 @@ fn Sheet.invalid(self, line: Int, reason: Str) -> Invalid {
   Invalid { sheet: self, reason: "line {line}: {reason}" }
 }
 
+// A ditto mark is a cell by itself, so a comma or a line break comes next, spaces aside.
+fn begins_at_ditto_mark(cell: Str) -> Bool {
+  (_, rest) = unicode.split_prefix_where(cell, c => c.is_space() and c != '\n')
+  rest.starts_with(",") or rest.starts_with("\n")
+}
+
 // To CSV, all that's between two stray quotes, such as ditto marks, is one cell. That would lose
-// rows. Unlike a note of several lines, it leaves more than one line that's as wide as a whole row.
+// rows. Unlike a note of several lines, it begins at a ditto mark, or leaves more than one line
+// that's as wide as a whole row.
 fn Sheet.check_quotes(self, line: Int, cells: [Text], columns: Int) {
   if not cells.any(cell => cell.has('\n')) { return }
-  if cells.join(",").lines().count(typed => typed.count(",") + 1 >= columns) > 1 {
+  if cells.any(cell => cell.has('\n') and begins_at_ditto_mark(cell))
+      or cells.join(",").lines().count(typed => typed.count(",") + 1 >= columns) > 1 {
     fail @invalid(line, "a quote here seems to run on into the rows below")
   }
 }
@@ -126,8 +134,8 @@ fn rows<T: csv.Csv + Owned>(sheet: Sheet, text: Str) -> List<(Int, T)> {
     }
 
     while reader.next() {
-      if reader.row.all(cell => cell.is_blank()) { continue }
       sheet.check_quotes(reader.line, reader.row, reader.names.size)
+      if reader.row.all(cell => cell.is_blank()) { continue }
       found.push((reader.line, reader.decode<T>(options)))
     }
   } catch e {

@@ -110,9 +110,19 @@ fn unseen() -> List<Char> {
     .filter(c => c.is_space() or unicode.is_default_ignorable(c) or unicode.category(c) == :control)
 }
 
-// Spellings that a person would read as "A 7".
+// Spellings that a person would read as "A 7". A cell can't begin with a line break.
 fn lookalikes(c: Char) -> List<Text> {
-  ["{c}A 7", "A 7{c}", "{c} A 7 {c}", if c.is_space() { "A{c}7" } else { "A{c} {c}7" }]
+  ["{c}A 7", "A 7{c}", "{c} A 7 {c}", if c.is_space() { "A{c}7" } else { "A{c} {c}7" }].filter(
+    typed => not typed.starts_with("\n")
+  )
+}
+
+test "a number or an id that begins with a line break is refused" {
+  typed = each("\nA 7", "\n A 7 \n")
+  expect refusal(:slips, "\"{typed}\",H2,2027-01-01,2027-01-09,100,partial")
+    == "line 3: a quote here seems to run on into the rows below"
+  expect refusal(:households, "\"{typed}\",Cole,200,2027-01-01,50,5")
+    == "line 4: a quote here seems to run on into the rows below"
 }
 
 test "what can't be seen never makes a second slip" {
@@ -240,7 +250,7 @@ fn with_ditto(line: Str, ditto: Str) -> List<Text> {
   found
 }
 
-test "wherever two ditto marks fall, even in short rows, every row is read or the file is refused" {
+test "wherever two ditto marks fall, even in short rows, the file is refused" {
   sheet = each(Sheet.all)
   (ditto, line_break) = each((`"`, "\n"), (`"`, "\r\n"), (`" `, "\n"))
   lines = with_notes(sheet, "Pat,rang").lines().map(line => Text(line))
@@ -251,11 +261,25 @@ test "wherever two ditto marks fall, even in short rows, every row is read or th
           var damaged = copy lines
           (damaged[earlier], damaged[later]) = (opening, closing)
           sheets = sheets_with(sheet, "").replacing(sheet, damaged.join(line_break))
-          records = parse(sheets) catch _ { continue }
-          expect records.row_count(sheet) == lines.size - 1
+          expect parse(sheets) fails Invalid { .. }
         }
       }
     }
+  }
+}
+
+test "a cell of several lines can't begin with a comma or a line break, spaces aside" {
+  cell = "\"{each("", "  ", "\t", "\u{a0}")}{each(",a\nb", "\nb", "\r\nb", "\n")}\""
+  headings = "household,first_day,last_day"
+  (line, absences) = each(
+    (1, "{headings},{cell}\n"),
+    (2, "{headings},note\nH1,2027-01-01,2027-01-02,{cell}\n"),
+    (2, "{headings},note\n,,,{cell}\n"),
+  )
+
+  expect parse(Sheets { ..sheets_with(:slips, ""), absences }) fails Invalid {
+    sheet: :absences,
+    reason: "line {line}: a quote here seems to run on into the rows below",
   }
 }
 
