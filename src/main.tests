@@ -444,6 +444,38 @@ test "equal deliveries both count if their digits or their dates differ" with sc
   )
 }
 
+test "the old version posts S99 before S100, and A200 before B7" with scenarios {
+  // It learns only from a day's first slip, which should be the partial one in each home.
+  office = SteadyOffice {
+    cold: 40,
+    homes: [
+      "H1,Ames,250,2026-12-01,250,5", "H2,Baptiste,250,2026-12-01,250,5",
+      "H3,Cyr,250,2026-12-01,250,5",
+    ],
+    deliveries: [
+      "S100,H1,2026-12-21,2026-12-21,20,full", "S99,H1,2026-12-21,2026-12-21,140,partial",
+      "1000,H2,2026-12-21,2026-12-21,20,full", "999,H2,2026-12-21,2026-12-21,140,partial",
+      "B7,H3,2026-12-21,2026-12-21,20,full", "A200,H3,2026-12-21,2026-12-21,140,partial",
+    ],
+  }
+
+  office.expect_review(
+    "2027-01-18",
+    """
+      Round of 2027-01-18, with the next on 2027-01-25
+      Of 3 households, the old version lists 3, the new 3, and both 3.
+
+      Review list, most urgent first: 3
+      Household    Old gal     K  Dry on      List  New gal     K  Dry on      List  Left waiting  Notes
+      H1 Ames           41  5.36  2027-01-23  yes        26  5.00  2027-01-21  yes                 partial fill
+      H2 Baptiste       41  5.36  2027-01-23  yes        26  5.00  2027-01-21  yes                 partial fill
+      H3 Cyr            41  5.36  2027-01-23  yes        26  5.00  2027-01-21  yes                 partial fill
+
+      On both delivery lists, and expected to last: none
+      """,
+  )
+}
+
 test "a reading is the level on its morning" with scenarios {
   // H1's lowest counts, H2's comes before a delivery, H3's after one, and H4's after the round.
   office = SteadyOffice {
