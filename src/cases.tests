@@ -142,12 +142,12 @@ pub fn Case.reading_rows(self, household: Id) -> List<Reading> {
   })
 }
 
-// Every slip that's handed in, with its copies.
+// Every slip that's handed in, with its copies. Their numbers soon gain a digit.
 pub fn Case.slip_rows(self, household: Id) -> List<Slip> {
   var rows = List<Slip>()
   for number, one in @deliveries {
     slip = Slip {
-      number: "{household}-{number.zero_pad(4)}",
+      number: "{household}-{number + 98}",
       household,
       delivered: @date(one.on),
       received: @date(one.on + one.delay),

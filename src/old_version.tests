@@ -1,4 +1,5 @@
 // These tests call the real C code, and pin down its faults as well as its arithmetic.
+import random
 import ./account { Gallons, Slip }
 import ./cases { Case }
 import ./samples { account_with, day, slip, steady_cold, weather_of, week_from }
@@ -41,6 +42,40 @@ test "it posts slips in order of arrival, and not of delivery" {
 test "of slips that arrive together, it learns from the earliest delivery, then the lowest number" {
   expect on_day(20, 200, [slip(1, 20, 100, :full), slip(2, 5, 150, :full, 15)]).k_factor == 4.5
   expect on_day(20, 200, [slip(2, 20, 100, :full), slip(1, 20, 150, :full)]).k_factor == 4.5
+}
+
+// Digits, a run of them that fits no Int, and characters that sort on either side of them.
+const pieces: List<Text> = [
+  "0", "00", "1", "2", "9", "10", "99", "99999999999999999999", "A", "S", " ", "/", ":", "É", "٢",
+]
+
+// Pads each run of the digits 0 to 9 with zeros, to more than any that's drawn.
+fn padded(number: Str) -> Text {
+  var whole = "", run = ""
+  for c in number.chars {
+    if c is '0'..='9' {
+      run.push_char(c)
+      continue
+    }
+
+    if not run.is_empty() { whole += replace(edit run, "").pad_start(300, '0') }
+    whole.push_char(c)
+  }
+
+  if run.is_empty() { whole } else { whole + run.pad_start(300, '0') }
+}
+
+test "a day's slips are posted as if their numbers' digits were padded, and then as they're spelled" {
+  var rng = random.new(1)
+  for _ in 0..300 {
+    numbers = List.filled_by(rng.between(2, 40), _ => {
+      List.filled_by(rng.between(1, 5), _ => pieces[rng.below(pieces.size)]).join("")
+    })
+
+    account = account_with(200, numbers.map(number => Slip { ..slip(0, 5, 10, :full), number }))
+    expect arrivals(account, week_from(5)).map(posted => Text(posted.number))
+      == account.slips.keys().sorted_by(number => (padded(number), number[..]))
+  }
 }
 
 // Otherwise the C could think a tank empty, and still give it no dry date.
