@@ -68,7 +68,9 @@ The old version:
 - The C module stays as it is, rounding included. So it can give a dry date with under one degree
   day's oil left, which only adds a household to the review list.
 - Slips that arrive on one day are posted in order of delivery, and then of number. It learns only
-  from the first of them.
+  from the first of them. Numbers go character by character, as if every run of the digits 0 to 9 were
+  padded with zeros to one length, so S99 is before S100. If they then tie, they go as they're
+  spelled, so S007 is before S7.
 - Each posting moves the K-factor halfway to what the slip shows, which it takes to be no less than
   half of the K-factor so far, and no more than double.
 

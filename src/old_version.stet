@@ -6,13 +6,36 @@ import ./legacy { Legacy, Opening, Posting }
 import ./round { Forecast, Round }
 import ./weather { Weather }
 
+const digits = ascii_set("0123456789")
+
+// Sorts as a slip's number would if all its runs of digits were padded with zeros to one length.
+// Each run becomes a 0, how many digits it has after its leading zeros, and then those digits.
+fn number_key(number: [u8]) -> List<u8> {
+  var key = List<u8>(), at = 0
+  while at < number.size {
+    if not number[at].is_digit() {
+      key.push(number[at])
+      at += 1
+      continue
+    }
+
+    start = number.skip(at, "0")
+    at = number.skip(start, digits)
+    key.push('0')
+    key.put_be64(u64(at - start))
+    key.extend(number[start..at])
+  }
+
+  key
+}
+
 // Returns each slip that has arrived by the round, once, in order of arrival.
 fn arrivals(account: Account, round: Round) -> List<Slip> {
   claim is_permutation(result, account.slips.values().filter(slip => slip.received <= round.date))
   claim every at in 1..result.size { result[at - 1].received <= result[at].received }
 
   var arrived = account.slips.values().filter(slip => slip.received <= round.date)
-  arrived.sort_by(slip => (slip.received, slip.delivered, slip.number[..]))
+  arrived.sort_by(slip => (slip.received, slip.delivered, number_key(slip.number), slip.number[..]))
   arrived
 }
 
