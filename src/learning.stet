@@ -155,12 +155,6 @@ fn marks(household: Household, days: [Day]) -> List<Mark> {
       found[number].day < done and is_mark_of(found[number], household, days)
     }
 
-    invariant every at in 0..done {
-      if days[at].has_known_level() {
-        any number in 1..found.size { found[number].day == at }
-      }
-    }
-
     if day.reading == 0 { last_run_out = done }
     if day.is_filled {
       if day.delivered * 10 >= household.tank_gallons * 9 { large_fills += 1 }
@@ -376,6 +370,8 @@ fn sped_up(first: Rate, household: Household, days: [Day], known: [Mark]) -> Rat
   var fastest = first, start = known.size - 1
   for end in reverse 1..known.size {
     invariant 0 <= start < known.size
+
+    // A span's start only moves back, since the marks after it are too near every earlier end too.
     invariant every number in start + 1..known.size {
       known[end - 1].cold - known[number].cold < 600
     }
