@@ -104,9 +104,9 @@ Now `tmp/main review tmp/office --on 2027-01-04` expects them to be dry in three
 
     On both delivery lists, and expected to last: none
 
-Gauges stick. So a household that would have a dry date but for its readings stays on the review
-list, noted `unexplained oil`. It may be on no delivery list, so look for a missing slip, or have the
-tank checked.
+Gauges stick. So a household that would have a dry date but for its readings, or but for the latest
+one, stays on the review list, noted `unexplained oil`. It may be on no delivery list, so look for a
+missing slip, or have the tank checked.
 
 ### What ringing gains
 `tmp/main replay --ring` makes those calls before each round, and gets the true level to the nearest
@@ -155,7 +155,7 @@ that's nearly dry off both lists.
   since a past round has to be reviewed without later slips. Before each round, sort slips.csv by
   `received`, and correct any date that's in the future. Do the same with the dates in readings.csv.
 
-These four are cautious rules that can still be wrong. NOTES.md has their exact terms.
+These eight are cautious rules that can still be wrong. NOTES.md has their exact terms.
 
 1. **A short span can't slow the rate,** since the opening gauge may have read low. A home that really
    is thrifty is listed too soon, and a wrong gauge can still slow the rate over a longer span.
@@ -167,6 +167,18 @@ These four are cautious rules that can still be wrong. NOTES.md has their exact 
    delivery, give them one number, and if they're really two, change a digit in one. A copy still
    counts twice if a digit of its number was mistyped, or if it's renumbered and its date or gallons
    differ too.
+5. **A span in which the tank may have stood dry can't undo what earlier readings showed.** The fastest
+   rate is kept, even if it came from a gauge that stuck low. Days without oil still look like thrift
+   if no reading is exactly 0, and no fill finds the tank nearly empty. So enter every run-out as 0.
+6. **A span with seven or more days away can't slow the rate,** since the heat may have been turned well
+   down. A home that really is thrifty is listed too soon. Six days away can still slow it, and so can
+   an absence that nobody entered.
+7. **A home's latest reading can't, by itself, take a dry date off the review list.** The home is noted
+   `unexplained oil`, even if it was an earlier, low reading that was wrong. A second high reading, on a
+   later day, is believed, unless the home would also run dry with no readings at all.
+8. **A quoted cell of several lines is refused if it begins with a comma or a line break,** as it does
+   between ditto marks. If it's a real note, delete that comma or break. A short row can still be lost
+   between two stray quotes, if other text follows the first.
 
 ## What's proved
 The numbers are those of the rules in NOTES.md. Three gaps apply to all of them.
@@ -183,28 +195,31 @@ reading. The *starting rate* is the burn rate that a household's `k_factor` give
 **Partial deliveries (1), in the new version.** After a partial delivery, the forecast level is
 below full until there's a fill, or a later reading shows a full tank.
 
-**Learning the rate (1 and 7), in the new version.**
+**Learning the rate (1, 7 and 16), in the new version.**
 - Fills teach a rate over a span that ends at the last fill. It begins at the latest fill that's at
   least 1,500 degree days earlier, or else at the opening. All the oil delivered in that span counts,
   and none from after it.
-- That rate is never slower than the starting one if the span is under 1,500 degree days, or if the
-  tank may have stood dry in it. The signs of that are a reading of 0, or a day with a fill and at
-  least nine tenths of a tank delivered. The day of the fill that begins the span doesn't count. Where
-  the rate would be slower, it's exactly the starting one.
+- That rate is never slower than the starting one if the span is under 1,500 degree days, if it has
+  seven or more days away before its last day, or if the tank may have stood dry in it. The signs of
+  that are a reading of 0, or a day with a fill and at least nine tenths of a tank delivered. Neither
+  counts on the day of the fill that begins the span. Where the rate would be slower, it's exactly the
+  starting one.
 - A home that's never filled or read keeps its starting rate, and no rate is below half of that.
 
-**Readings (10, 11 and 12).**
+**Readings (10, 11, 12, 15 and 17).**
 - No row that's read from readings.csv is dropped, except for a lower reading of that home and day. A
   round uses just those dated on or before it.
 - A household is on the review list if the new version would give it a dry date with all its readings
-  left out. The old version is given only the opening and the slips.
-- The learned rate is never slower than it would be with all the readings left out. How much they
-  speed it up is only tested.
+  left out, or with just those of the latest reading day that the round knows. The old version is
+  given only the opening and the slips.
+- The learned rate is the fastest of the one from the fills, and those from the second spans that
+  NOTES.md describes. It's never slower than it would be with all the readings left out.
+- Entering a run-out on a later day than the last known level never slows the learned rate.
 - If the last known level is a reading, the forecast level is at most what's left of it, plus the oil
   delivered on its day or since. Earlier oil is never added, however late its slip came.
 
-Nothing is promised about adding one more reading. **A new one, even a run-out, can undo what earlier
-readings showed, and take a household off the review list.** REVIEWS.md has two examples.
+Nothing more is promised about adding readings. **One that's above 0, or backdated, can undo a faster
+rate. A backdated one, or two new ones, can take a household off the review list.**
 
 **Top-ups (8).** A top-up is a day's partial deliveries of at most a fifth of the tank, under 300 degree
 days after a known level. If it wouldn't have fit, it leaves nine tenths of the tank, rounded down.
@@ -217,7 +232,8 @@ Like any partial delivery, it leaves the tank below full, and adds no more than 
 - In the new version, each slip that has arrived counts once, on its delivery date, and the forecast
   is the same however late it came. The old version is given each one once, in order of arrival.
 
-Telling whether two spellings are one number, and picking out a number's digits, are only tested.
+Telling whether two spellings are one number, picking out a number's digits, and the order of slips
+that arrive on one day are only tested.
 
 **Running dry (3 and 4).**
 - The new version's dry date is the first day, from this round to the eve of the next, that ends with
@@ -229,7 +245,7 @@ Telling whether two spellings are one number, and picking out a number's digits,
   for the round that was asked for. It's on the review list if either version gives it a dry date, or
   only one lists it.
 
-**The printed list, and `--top` (3, 10, 13 and 14).**
+**The printed list, and `--top` (3, 10, 13, 14 and 17).**
 - `review` prints the whole report, or exits with an error. Each household on the review list has a
   row that begins with its id and name, unless `--top` drops it.
 - `--top N` never drops a household with a dry date or unexplained oil. It drops others from the end

@@ -425,6 +425,7 @@ pub fn learn(household: Household, days: [Day]) -> Rate {
       or (days.any(day => day.reading is not none) and not result.is_slower_than(first))
   }
 
+  // No rate that stepping back reaches is passed over, and no other is used.
   claim result.is_fastest(rate_from_fills(household, days, marks(household, days)), household, days)
 
   // No records can make a home seem to burn less than half of what was first thought.
