@@ -1,28 +1,23 @@
 # Notes
 
 ## Rules that must always hold
-1. A partial delivery is never treated as a full tank.
+1. A partial delivery, even a top-up, is never treated as a full tank.
 2. A delivery slip counts exactly once, on its delivery date, however late or often it's handed in.
+   Two slips that agree in household, delivery date, gallons and their numbers' digits never both count.
 3. Any household that either version expects to run dry before the next round is on the review list.
+   So is one that would be expected to without its readings, or without just its latest one.
 4. The new version never leaves a household off its list while expecting it to run dry.
-5. No household is credited with oil that the records don't show.
+5. No household is credited with oil that the records don't show, even by a top-up. Oil delivered
+   before a reading's day is never added on top of it, however late its slip comes.
 6. Both versions work from the same weather totals, which are the C module's.
-7. A short span, or one in which the tank was nearly empty at a fill, never makes a home seem to burn
-   less than we first thought.
-8. A top-up is never treated as a full tank, and credits no oil that the records don't show.
-9. Two slips that agree in household, delivery date, gallons and their numbers' digits never both
-   count.
-10. Any household that either version would expect to run dry, with its readings or without them, is
-    on the review list.
-11. Readings never make a home seem to burn less than it would without them.
-12. Oil delivered before a reading's day is never added on top of it, however late its slip comes.
-13. The rows that `--top` shows have the same cells, and are in the same order, as without it.
-14. A shortened review list says truly how many households it shows, and how many the whole list has.
-15. Entering a run-out that's later than a home's last known level never makes it seem to burn less.
-16. A span with seven or more days away never makes a home seem to burn less than we first thought.
-17. A household that would be expected to run dry without its latest reading is on the review list.
+7. A span never makes a home seem to burn less than we first thought if it's short, if the tank was
+   nearly empty at a fill in it, or if it has seven or more days away.
+8. Readings never make a home seem to burn less than it would without them. Entering a run-out that's
+   later than its last known level never makes it seem to burn less than it did before.
+9. The rows that `--top` shows have the same cells, and are in the same order, as without it. A
+   shortened review list says truly how many households it shows, and how many the whole list has.
 
-Rules 1, 2 and 5 bind only the new version, and 7, 8, 11, 12, 15 and 16 are about its estimates.
+Rules 1, 5, 7 and 8, and the first sentence of 2, bind only the new version.
 
 ## Other rules
 The new version:
@@ -37,24 +32,23 @@ The new version:
   nine tenths of the tank, rounded down to a tenth of a gallon.
 - A day away counts 10 fewer degree days, in every rule here. Days from the round on don't, since
   people come home early.
-- The first rate is the oil burned in a span, over its degree days. The span runs to the last fill,
-  from the latest fill that's at least 1,500 degree days earlier, or else from the opening.
-- If that's under 300 degree days, the starting K-factor makes up the rest, with its oil rounded up
-  to a tenth of a gallon. The rate is never below half the starting one. In a home that's never
-  filled, the first rate is the starting one.
-- A span of under 1,500 degree days may speed the rate up, but may not slow it. If it would give a
-  slower rate than the starting one, exactly the starting one is used.
-- So it is with a span of any length, if it counts the oil of a day that has a `full` slip, and whose
-  deliveries total at least nine tenths of the tank. The fill that begins a span isn't counted in it.
-- So it is too if the span has a reading of 0 after its first day, and on or before its last.
-- And so it is if the span has seven or more days away, from its first day to the eve of its last.
-  Each day counts once, and they needn't be consecutive.
-- A second span runs to the last known level, from the latest one at least 600 degree days before it.
-  If there's such a pair, and either is a reading, its oil over its degree days is a second rate. The
+- The rate from the fills is the oil burned in the *fill span*, over its degree days. That span runs to
+  the last fill, from the latest fill that's at least 1,500 degree days earlier, or else from the
+  opening. A home that's never filled has the starting rate in its place.
+- If the span is under 300 degree days, the starting K-factor makes up the rest, with its oil rounded
+  up to a tenth of a gallon. The rate is never below half the starting one.
+- A fill span may speed the rate up, but may not slow it, if it's under 1,500 degree days, if the tank
+  may have stood dry in it, or if it has seven or more days away. Those are counted once each, from its
+  first day to the eve of its last, and needn't be consecutive. If such a span would give a slower rate
+  than the starting one, exactly the starting one is used.
+- A tank *may have stood dry* in a span that has a reading of 0 after its first day, and on or before
+  its last. So it may if the span counts the oil of a day that has a `full` slip, and whose deliveries
+  total at least nine tenths of the tank. The fill that begins a span isn't counted in it.
+- A *gauge span* runs to the last known level, from the latest one at least 600 degree days before it.
+  If there's such a pair, and either is a reading, its oil over its degree days is a gauge rate. The
   fastest rate is used, so a pair that shows no oil burned, or oil gained, changes nothing.
-- If the tank may have stood dry in that span, the second span that ends at the last known level of an
-  earlier day is taken too. That goes on while the span just taken may have stood dry, whether or not
-  it gave a rate. The signs are the first span's two: a fill of nine tenths of the tank, or a run-out.
+- If the tank may have stood dry in a gauge span, the one that ends at the last known level of an
+  earlier day is taken too, and so on back, whether or not each gives a rate.
 - Each day's burn is rounded up to a tenth of a gallon. A tank is dry on a day that it ends at 0.
 - A household is listed if its level at the next round would be under its reserve. That's a tenth of
   the tank, plus the lesser of a quarter tank and 15% of the burn since the last known level.
@@ -65,8 +59,7 @@ The new version:
 The old version:
 - It's given no readings.
 - It takes every delivery for a fill, made on the day that its slip arrived. It's given each slip once.
-- The C module stays as it is, rounding included. So it can give a dry date with under one degree
-  day's oil left, which only adds a household to the review list.
+- Its rounding can give a dry date with under one degree day's oil left.
 - Slips that arrive on one day are posted in order of delivery, and then of number. It learns only
   from the first of them. Numbers go character by character, as if every run of the digits 0 to 9 were
   padded with zeros to one length, so S99 is before S100. If they then tie, they go as they're
@@ -99,27 +92,30 @@ Both versions:
   eighth of the tank (halves up), and then down to a tenth of a gallon. Each is one call.
 
 The records:
-- Slip numbers are shared by the whole office. Their case is ignored, in any alphabet, and so is all
-  that can't be seen: invisible characters, spaces around them, and the width of a gap inside them.
+- Slip numbers are shared by the whole office. Their case is ignored, in any alphabet, and so are
+  invisible characters, spaces around them, the width of a gap inside them and how an accent is encoded.
   A copy may differ only in `received`, and the earliest counts.
 - The run is refused if two slips with different numbers agree in household, delivery date and
   gallons, and their numbers have the same digits. That means 0 to 9, in order, ignoring leading zeros
   and every other character. So S0 matches 000, but a number with no digit matches none. `fill` and
   `received` don't matter. The message gives the later line, and both numbers in capitals.
-- Other slips of one day all count, such as S101 and S102 for 100 gallons each, even if together
-  they're more than the tank holds.
-- Two households whose ids differ only in what can't be seen are refused. A slip, an absence or a
-  reading has to spell its household's id exactly.
+- A day's slips may together be for more than the tank holds.
+- Two households are refused if their ids differ only in invisible characters, spaces around them or
+  the width of a gap. Any other difference makes two households, even case or how an accent is encoded.
+  A slip, an absence or a reading has to spell its household's id exactly.
 - readings.csv may be absent, but if it's there it needs its header. A link to a missing file in the
   folder counts as absent.
 - A reading has to be from 0 to the tank's gallons, and dated after the opening, even if the round
   doesn't know it yet. Of a household's readings on one day, the lowest counts.
 - One bad row refuses the run. That includes a slip that reuses a number, is dated before its
   household opens or is for more than the tank holds, and a gap in the weather.
-- Other columns are ignored, and a quoted cell may have several lines. But if two of a row's lines
-  each have a whole row's commas, it's refused, since stray quotes have probably joined two rows.
-  So it is if such a cell begins with a comma or a line break, as it does after a ditto mark. Spaces of
-  any kind before that, even tabs, don't matter. That goes for headings, and otherwise blank rows, too.
+- Other columns are ignored, and a quoted cell may have several lines. But a row with such a cell is
+  refused in two cases, since stray quotes have probably joined two rows. That goes for the headings,
+  and for otherwise blank rows, too.
+  - The cell begins with a comma or a line break, as it does after a ditto mark. Spaces of any kind
+    before that, even tabs, don't matter.
+  - Two of the row's lines each have a whole row's commas. Below the headings, a whole row has a cell
+    for each heading. In the headings themselves, it has just the columns that the file needs.
 - A file that's a link to somewhere outside the folder isn't read.
 - Gallons have at most one decimal place, and a K-factor two. Tanks go up to 100,000 gallons,
   K-factors to 1,000, and temperatures from -150 to 150 °F.

@@ -195,7 +195,7 @@ reading. The *starting rate* is the burn rate that a household's `k_factor` give
 **Partial deliveries (1), in the new version.** After a partial delivery, the forecast level is
 below full until there's a fill, or a later reading shows a full tank.
 
-**Learning the rate (1, 7 and 16), in the new version.**
+**Learning the rate (1 and 7), in the new version.**
 - Fills teach a rate over a span that ends at the last fill. It begins at the latest fill that's at
   least 1,500 degree days earlier, or else at the opening. All the oil delivered in that span counts,
   and none from after it.
@@ -206,13 +206,13 @@ below full until there's a fill, or a later reading shows a full tank.
   starting one.
 - A home that's never filled or read keeps its starting rate, and no rate is below half of that.
 
-**Readings (10, 11, 12, 15 and 17).**
+**Readings (3, 5 and 8).**
 - No row that's read from readings.csv is dropped, except for a lower reading of that home and day. A
   round uses just those dated on or before it.
 - A household is on the review list if the new version would give it a dry date with all its readings
   left out, or with just those of the latest reading day that the round knows. The old version is
   given only the opening and the slips.
-- The learned rate is the fastest of the one from the fills, and those from the second spans that
+- The learned rate is the fastest of the one from the fills, and those from the gauge spans that
   NOTES.md describes. It's never slower than it would be with all the readings left out.
 - Entering a run-out on a later day than the last known level never slows the learned rate.
 - If the last known level is a reading, the forecast level is at most what's left of it, plus the oil
@@ -221,11 +221,11 @@ below full until there's a fill, or a later reading shows a full tank.
 Nothing more is promised about adding readings. **One that's above 0, or backdated, can undo a faster
 rate. A backdated one, or two new ones, can take a household off the review list.**
 
-**Top-ups (8).** A top-up is a day's partial deliveries of at most a fifth of the tank, under 300 degree
+**Top-ups (1 and 5).** A top-up is a day's partial deliveries of at most a fifth of the tank, under 300 degree
 days after a known level. If it wouldn't have fit, it leaves nine tenths of the tank, rounded down.
 Like any partial delivery, it leaves the tank below full, and adds no more than its own oil.
 
-**Slips (2 and 9).**
+**Slips (2).**
 - Every row that's read from slips.csv is filed with its own household, under its own number. No
   number is filed twice, or with two households, and a copy keeps the earliest arrival.
 - In records that are accepted, no household has two slips with the same date, gallons and digits.
@@ -245,7 +245,7 @@ that arrive on one day are only tested.
   for the round that was asked for. It's on the review list if either version gives it a dry date, or
   only one lists it.
 
-**The printed list, and `--top` (3, 10, 13, 14 and 17).**
+**The printed list, and `--top` (3 and 9).**
 - `review` prints the whole report, or exits with an error. Each household on the review list has a
   row that begins with its id and name, unless `--top` drops it.
 - `--top N` never drops a household with a dry date or unexplained oil. It drops others from the end
