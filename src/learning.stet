@@ -1,18 +1,11 @@
 // How the new version learns a home's burn rate.
-part proofs/learning
+part specs/learning, proofs/learning
 
 import ./account { Gallons, Household, KFactor }
 import ./diary { Day }
 
 // The home burns `gallons` in every `degree_days`.
 pub data Rate { gallons: Gallons, degree_days: Int } where gallons > 0 and degree_days > 0
-
-// The tenths of a gallon that this much cold burns.
-pub spec fn Rate.tenths_for(self, cold: Int) -> Int {
-  claim if cold >= 0 { result >= 0 }
-
-  (@gallons.units * cold).ceil_div(@degree_days)
-}
 
 // Rounds up, so that rounding never credits a household with oil.
 pub fn Rate.burn(self, cold: Size) -> Gallons {
@@ -21,14 +14,6 @@ pub fn Rate.burn(self, cold: Size) -> Gallons {
 
   @gallons.mul_div(cold, @degree_days, :up)
     else panic("the ranges on the records keep a burn in range")
-}
-
-// Rounding each day's burn never makes the total smaller.
-pub proof fn Rate.daily_burns_cover_the_cold(self, days: [Day]) {
-  claim days.sum(day => @tenths_for(day.cold)) * @degree_days
-    >= @gallons.units * days.sum(day => day.cold)
-
-  if days.last() is some(last) { @daily_burns_cover_the_cold(days[..days.size - 1]) }
 }
 
 pub fn Rate.k_factor(self) -> KFactor { KFactor(@degree_days * 10).div(@gallons.units, :half_up) }
@@ -70,71 +55,6 @@ fn Mark.may_have_stood_dry_since(self, earlier: Mark) -> Bool {
   @large_fills > earlier.large_fills or @last_run_out > earlier.day
 }
 
-spec fn cold_before(days: [Day], at: Int) -> Int {
-  days.first_items(max(at, 0)).sum(day => day.cold)
-}
-
-// All the oil that has come, in fills and partial deliveries alike, less what a full tank still
-// holds.
-spec fn burned_before_fill(household: Household, days: [Day], at: Int) -> Int {
-  household.opening_gallons.units
-    + days.first_items(max(at + 1, 0)).sum(day => day.delivered.units)
-    - household.tank_gallons.units
-}
-
-spec fn shows_nearly_empty(day: Day, household: Household) -> Bool {
-  day.is_filled and 10 * day.delivered.units >= 9 * household.tank_gallons.units
-}
-
-spec fn large_fills_through(household: Household, days: [Day], at: Int) -> Int {
-  days.first_items(max(at + 1, 0)).count(day => shows_nearly_empty(day, household))
-}
-
-// A span counts every large fill that's later than its first day, and not after its last.
-proof fn span_counts_large_fill(household: Household, days: [Day], at: Int, last: Int) {
-  require 0 <= at <= last < days.size, shows_nearly_empty(days[at], household)
-
-  claim large_fills_through(household, days, last) > 0
-  claim every first in 0..days.size {
-    if cold_before(days, first) < cold_before(days, at) {
-      large_fills_through(household, days, first) < large_fills_through(household, days, last)
-    }
-  }
-}
-
-// The tenths of a gallon burned from the opening to a day's last known level.
-spec fn burned_before_known(household: Household, days: [Day], at: Int) -> Int {
-  day = days.get(at) else return 0
-  if day.is_filled { return burned_before_fill(household, days, at) }
-  household.opening_gallons.units
-    + days[..at].sum(past => past.delivered.units)
-    - (day.reading?.units else 0)
-}
-
-spec fn is_mark_of(mark: Mark, household: Household, days: [Day]) -> Bool {
-  days.get(mark.day) is some(day)
-    and day.has_known_level()
-    and mark.is_reading != day.is_filled
-    and mark.cold == cold_before(days, mark.day)
-    and mark.burned.units == burned_before_known(household, days, mark.day)
-    and mark.large_fills == large_fills_through(household, days, mark.day)
-    and mark.last_run_out
-      == (days[..mark.day + 1].find_last_where(past => past.reading == 0) else 0)
-}
-
-spec fn are_marks(known: [Mark], household: Household, days: [Day]) -> Bool {
-  known.first() == opening
-    and (every number in 1..known.size { is_mark_of(known[number], household, days) })
-    and (every later in 1..known.size {
-      every number in 1..later { known[number].day < known[later].day }
-    })
-    and every at, day in days {
-      if day.has_known_level() {
-        any number in 1..known.size { known[number].day == at }
-      }
-    }
-}
-
 // The level is only known at the opening, after a fill and at a reading. A partial delivery makes
 // no mark, but its oil counts as burned by the time of the next one. A day with a reading and a
 // fill has just the fill's mark, since that's the later.
@@ -170,95 +90,6 @@ fn marks(household: Household, days: [Day]) -> List<Mark> {
   }
 
   found
-}
-
-// The tenths of a gallon that the starting K-factor allows for this much cold.
-spec fn starting_burn(household: Household, cold: Int) -> Int {
-  (1000 * cold).ceil_div(household.k_factor.units)
-}
-
-proof fn compare_with_starting_burn(household: Household, cold: Int) {
-  claim every tenths: Int {
-    (tenths < starting_burn(household, cold)) == (tenths * household.k_factor.units < 1000 * cold)
-  }
-
-  claim if cold >= 300 { starting_burn(household, cold) >= 3 }
-  claim every tenths: Int {
-    if tenths >= starting_burn(household, cold).ceil_div(2) {
-      2 * tenths * household.k_factor.units >= 1000 * cold
-    }
-  }
-}
-
-pub spec fn Rate.is_slower_than(self, other: Rate) -> Bool {
-  @gallons.units * other.degree_days < other.gallons.units * @degree_days
-}
-
-spec fn Rate.is_slower_than_start(self, household: Household) -> Bool {
-  @gallons.units * household.k_factor.units < 1000 * @degree_days
-}
-
-// Whether this is the rate to learn from `burned` tenths of a gallon in `cold` degree days, during
-// which the home may have gone unheated, for want of oil or of people.
-spec fn Rate.is_learned_from(
-  self,
-  household: Household,
-  burned: Int,
-  cold: Int,
-  was_unheated: Bool,
-) -> Bool {
-  degree_days = max(cold, 300)
-  tenths = max(
-    burned + starting_burn(household, degree_days - cold),
-    starting_burn(household, degree_days).ceil_div(2),
-  )
-
-  if (cold < 1500 or was_unheated) and tenths * household.k_factor.units < 1000 * degree_days {
-    @gallons == 100 and @degree_days == household.k_factor.units
-  } else {
-    @gallons.units == tenths and @degree_days == degree_days
-  }
-}
-
-spec fn is_fill_long_before(days: [Day], at: Int, last: Int) -> Bool {
-  days.get(at)?.is_filled == true and cold_before(days, last) - cold_before(days, at) >= 1500
-}
-
-// Here and below, day -1 is the opening.
-spec fn span_start(days: [Day], last: Int) -> Int {
-  claim result == -1 or is_fill_long_before(days, result, last)
-  claim every at in result + 1..days.size { not is_fill_long_before(days, at, last) }
-
-  range_list(0, days.size).find_last_where(at => is_fill_long_before(days, at, last)) else -1
-}
-
-spec fn may_have_stood_dry(household: Household, days: [Day], first: Int, last: Int) -> Bool {
-  large_fills_through(household, days, last) > large_fills_through(household, days, first)
-    or any at, day in days { max(first, 0) < at <= last and day.reading == 0 }
-}
-
-spec fn has_week_away(days: [Day], first: Int, last: Int) -> Bool {
-  0 <= last < days.size
-    and first < last
-    and days[max(first, 0)..last].count(day => day.is_away) >= 7
-}
-
-spec fn burned_in_span(household: Household, days: [Day], first: Int, last: Int) -> Int {
-  burned_before_known(household, days, last) - burned_before_known(household, days, first)
-}
-
-// The span ends at the last fill, and begins at the opening or another fill, never at a partial
-// delivery or a reading. All the oil delivered within it counts as burned, and none from after it.
-spec fn Rate.is_from_fills(self, household: Household, days: [Day]) -> Bool {
-  last = days.find_last_where(day => day.is_filled)
-    else return @gallons == 100 and @degree_days == household.k_factor.units
-  first = span_start(days, last)
-  @is_learned_from(
-    household,
-    burned_in_span(household, days, first, last),
-    cold_before(days, last) - cold_before(days, first),
-    may_have_stood_dry(household, days, first, last) or has_week_away(days, first, last),
-  )
 }
 
 fn rate_from_fills(household: Household, days: [Day], known: [Mark]) -> Rate {
@@ -303,62 +134,6 @@ fn rate_from_fills(household: Household, days: [Day], known: [Mark]) -> Rate {
 
   // A home that seems to burn next to nothing has more likely been empty, or out of oil.
   Rate { gallons: max(gallons, at_starting_rate.div(2, :up)), degree_days }
-}
-
-spec fn is_known_long_before(days: [Day], at: Int, last: Int) -> Bool {
-  days.get(at) is some(day)
-    and day.has_known_level()
-    and cold_before(days, last) - cold_before(days, at) >= 600
-}
-
-spec fn second_start(days: [Day], last: Int) -> Int {
-  claim result == -1 or is_known_long_before(days, result, last)
-  claim every at in result + 1..days.size { not is_known_long_before(days, at, last) }
-
-  range_list(0, days.size).find_last_where(at => is_known_long_before(days, at, last)) else -1
-}
-
-spec fn second_burn(household: Household, days: [Day], last: Int) -> Int {
-  burned_in_span(household, days, second_start(days, last), last)
-}
-
-spec fn second_cold(days: [Day], last: Int) -> Int {
-  cold_before(days, last) - cold_before(days, second_start(days, last))
-}
-
-spec fn is_stepped_back_from(household: Household, days: [Day], last: Int) -> Bool {
-  may_have_stood_dry(household, days, second_start(days, last), last)
-}
-
-// Whether a second span ends on this day, has a reading at either end, and is reached by stepping
-// back from every later known level.
-spec fn gives_second_rate(household: Household, days: [Day], last: Int) -> Bool {
-  days.get(last) is some(day)
-    and day.has_known_level()
-    and cold_before(days, last) >= 600
-    and (not day.is_filled or days.get(second_start(days, last))?.is_filled == false)
-    and every later in last + 1..days.size {
-      if days[later].has_known_level() { is_stepped_back_from(household, days, later) }
-    }
-}
-
-spec fn Rate.is_second_rate(self, household: Household, days: [Day], last: Int) -> Bool {
-  gives_second_rate(household, days, last)
-    and @gallons.units == second_burn(household, days, last)
-    and @degree_days == second_cold(days, last)
-}
-
-// Whether this is at least as fast as any second rate whose span ends on this day.
-spec fn Rate.keeps_up_with(self, household: Household, days: [Day], last: Int) -> Bool {
-  not gives_second_rate(household, days, last)
-    or @gallons.units * second_cold(days, last) >= second_burn(household, days, last) * @degree_days
-}
-
-// Whether this is the fastest of `first` and all the second rates.
-spec fn Rate.is_fastest(self, first: Rate, household: Household, days: [Day]) -> Bool {
-  not @is_slower_than(first)
-    and (every last in 0..days.size { @keeps_up_with(household, days, last) })
-    and (self == first or any last in 0..days.size { @is_second_rate(household, days, last) })
 }
 
 // Gauges stick, so readings can only speed the rate up.

@@ -1,5 +1,63 @@
-// Lemmas that compare one rate with another.
+// The lemmas behind the claims in learning.stet, and those that compare what two histories teach.
 part of learning
+
+// Arithmetic on rates.
+
+// Rounding each day's burn never makes the total smaller.
+pub proof fn Rate.daily_burns_cover_the_cold(self, days: [Day]) {
+  claim days.sum(day => @tenths_for(day.cold)) * @degree_days
+    >= @gallons.units * days.sum(day => day.cold)
+
+  if days.last() is some(last) { @daily_burns_cover_the_cold(days[..days.size - 1]) }
+}
+
+proof fn compare_with_starting_burn(household: Household, cold: Int) {
+  claim every tenths: Int {
+    (tenths < starting_burn(household, cold)) == (tenths * household.k_factor.units < 1000 * cold)
+  }
+
+  claim if cold >= 300 { starting_burn(household, cold) >= 3 }
+  claim every tenths: Int {
+    if tenths >= starting_burn(household, cold).ceil_div(2) {
+      2 * tenths * household.k_factor.units >= 1000 * cold
+    }
+  }
+}
+
+proof fn Rate.stays_ahead_of_start(self, slower: Rate, household: Household) {
+  require not @is_slower_than(slower)
+
+  claim if @is_slower_than_start(household) { slower.is_slower_than_start(household) }
+  claim if 2 * slower.gallons.units * household.k_factor.units >= 1000 * slower.degree_days {
+    2 * @gallons.units * household.k_factor.units >= 1000 * @degree_days
+  }
+}
+
+proof fn Rate.stays_ahead(self, slower: Rate, household: Household, days: [Day]) {
+  require not @is_slower_than(slower)
+
+  claim every other: Rate {
+    if not slower.is_slower_than(other) { not @is_slower_than(other) }
+  }
+
+  claim every last in 0..days.size {
+    if slower.keeps_up_with(household, days, last) { @keeps_up_with(household, days, last) }
+  }
+}
+
+// What one history teaches.
+
+// A span counts every large fill that's later than its first day, and not after its last.
+proof fn span_counts_large_fill(household: Household, days: [Day], at: Int, last: Int) {
+  require 0 <= at <= last < days.size, shows_nearly_empty(days[at], household)
+
+  claim large_fills_through(household, days, last) > 0
+  claim every first in 0..days.size {
+    if cold_before(days, first) < cold_before(days, at) {
+      large_fills_through(household, days, first) < large_fills_through(household, days, last)
+    }
+  }
+}
 
 proof fn Rate.is_cautious(self, household: Household, days: [Day]) {
   require @is_from_fills(household, days)
@@ -27,14 +85,37 @@ proof fn Rate.is_cautious(self, household: Household, days: [Day]) {
   }
 }
 
-proof fn Rate.stays_ahead_of_start(self, slower: Rate, household: Household) {
-  require not @is_slower_than(slower)
+proof fn marks_grow_colder(household: Household, days: [Day], known: [Mark]) {
+  require are_marks(known, household, days)
 
-  claim if @is_slower_than_start(household) { slower.is_slower_than_start(household) }
-  claim if 2 * slower.gallons.units * household.k_factor.units >= 1000 * slower.degree_days {
-    2 * @gallons.units * household.k_factor.units >= 1000 * @degree_days
+  claim every later in 0..known.size {
+    every number in 0..later { known[number].cold <= known[later].cold }
   }
 }
+
+proof fn marks_give_second_span(
+  household: Household,
+  days: [Day],
+  known: [Mark],
+  start: Int,
+  end: Int,
+) {
+  require are_marks(known, household, days), 0 <= start < known.size, 1 <= end < known.size
+  require known[end].cold - known[start].cold >= 600
+  require every number in start + 1..known.size { known[end].cold - known[number].cold < 600 }
+
+  spec latest = known[end]
+  spec earlier = known[start]
+  claim second_burn(household, days, latest.day) == latest.burned.units - earlier.burned.units
+  claim second_cold(days, latest.day) == latest.cold - earlier.cold
+  claim is_stepped_back_from(household, days, latest.day)
+    == latest.may_have_stood_dry_since(earlier)
+  claim (days.get(second_start(days, latest.day))?.is_filled == false) == earlier.is_reading
+
+  prove second_start(days, latest.day) == if start == 0 { -1 } else { earlier.day }
+}
+
+// Two histories that differ in their readings.
 
 // Whether two histories differ only in their readings, and `days` has every run-out that `other`
 // has.
@@ -48,26 +129,22 @@ spec fn has_all_run_outs(days: [Day], other: [Day]) -> Bool {
   }
 }
 
-pub spec fn are_same_but_unread(days: [Day], unread: [Day]) -> Bool {
-  has_all_run_outs(days, unread) and every day in unread { day.reading is none }
+spec fn has_same_totals(household: Household, days: [Day], other: [Day], at: Int) -> Bool {
+  cold_before(days, at) == cold_before(other, at)
+    and burned_before_fill(household, days, at) == burned_before_fill(household, other, at)
+    and days.first_items(max(at, 0)).sum(day => day.delivered.units)
+      == other.first_items(max(at, 0)).sum(day => day.delivered.units)
+    and days.first_items(max(at, 0)).count(day => day.is_away)
+      == other.first_items(max(at, 0)).count(day => day.is_away)
+    and large_fills_through(household, days, at) == large_fills_through(household, other, at)
 }
 
-pub proof fn readings_never_slow(household: Household, days: [Day], unread: [Day]) {
-  require are_same_but_unread(days, unread)
+proof fn totals_ignore_readings(household: Household, days: [Day], other: [Day], at: Int) {
+  require has_all_run_outs(days, other), -1 <= at < days.size
 
-  claim if learn(household, days) returns ours and learn(household, unread) returns theirs {
-    not ours.is_slower_than(theirs)
-  }
+  claim has_same_totals(household, days, other, at)
 
-  if learn(household, days) returns ours and learn(household, unread) returns theirs {
-    prove every first: Rate {
-      if first.is_from_fills(household, days) and not ours.is_slower_than(first) {
-        not ours.is_slower_than(theirs)
-      }
-    } by {
-      run_outs_never_slow(household, days, unread, first, theirs)
-    }
-  }
+  if at >= 0 { totals_ignore_readings(household, days, other, at - 1) }
 }
 
 proof fn run_outs_never_slow(
@@ -101,64 +178,26 @@ proof fn run_outs_never_slow(
   }
 }
 
-spec fn has_same_totals(household: Household, days: [Day], other: [Day], at: Int) -> Bool {
-  cold_before(days, at) == cold_before(other, at)
-    and burned_before_fill(household, days, at) == burned_before_fill(household, other, at)
-    and days.first_items(max(at, 0)).sum(day => day.delivered.units)
-      == other.first_items(max(at, 0)).sum(day => day.delivered.units)
-    and days.first_items(max(at, 0)).count(day => day.is_away)
-      == other.first_items(max(at, 0)).count(day => day.is_away)
-    and large_fills_through(household, days, at) == large_fills_through(household, other, at)
+pub spec fn are_same_but_unread(days: [Day], unread: [Day]) -> Bool {
+  has_all_run_outs(days, unread) and every day in unread { day.reading is none }
 }
 
-proof fn totals_ignore_readings(household: Household, days: [Day], other: [Day], at: Int) {
-  require has_all_run_outs(days, other), -1 <= at < days.size
+pub proof fn readings_never_slow(household: Household, days: [Day], unread: [Day]) {
+  require are_same_but_unread(days, unread)
 
-  claim has_same_totals(household, days, other, at)
-
-  if at >= 0 { totals_ignore_readings(household, days, other, at - 1) }
-}
-
-proof fn Rate.stays_ahead(self, slower: Rate, household: Household, days: [Day]) {
-  require not @is_slower_than(slower)
-
-  claim every other: Rate {
-    if not slower.is_slower_than(other) { not @is_slower_than(other) }
+  claim if learn(household, days) returns ours and learn(household, unread) returns theirs {
+    not ours.is_slower_than(theirs)
   }
 
-  claim every last in 0..days.size {
-    if slower.keeps_up_with(household, days, last) { @keeps_up_with(household, days, last) }
+  if learn(household, days) returns ours and learn(household, unread) returns theirs {
+    prove every first: Rate {
+      if first.is_from_fills(household, days) and not ours.is_slower_than(first) {
+        not ours.is_slower_than(theirs)
+      }
+    } by {
+      run_outs_never_slow(household, days, unread, first, theirs)
+    }
   }
-}
-
-proof fn marks_grow_colder(household: Household, days: [Day], known: [Mark]) {
-  require are_marks(known, household, days)
-
-  claim every later in 0..known.size {
-    every number in 0..later { known[number].cold <= known[later].cold }
-  }
-}
-
-proof fn marks_give_second_span(
-  household: Household,
-  days: [Day],
-  known: [Mark],
-  start: Int,
-  end: Int,
-) {
-  require are_marks(known, household, days), 0 <= start < known.size, 1 <= end < known.size
-  require known[end].cold - known[start].cold >= 600
-  require every number in start + 1..known.size { known[end].cold - known[number].cold < 600 }
-
-  spec latest = known[end]
-  spec earlier = known[start]
-  claim second_burn(household, days, latest.day) == latest.burned.units - earlier.burned.units
-  claim second_cold(days, latest.day) == latest.cold - earlier.cold
-  claim is_stepped_back_from(household, days, latest.day)
-    == latest.may_have_stood_dry_since(earlier)
-  claim (days.get(second_start(days, latest.day))?.is_filled == false) == earlier.is_reading
-
-  prove second_start(days, latest.day) == if start == 0 { -1 } else { earlier.day }
 }
 
 // Whether `reported` is `days`, but for any run-outs that are later than the last known level.
