@@ -1,4 +1,5 @@
-// How the new version learns a home's burn rate.
+// How the new version learns a home's burn rate. The fill span, which ends at the last fill, gives
+// one rate. Gauge spans, which have a reading at one end or both, may then give a faster one.
 part specs/learning, proofs/learning
 
 import ./account { Gallons, Household, KFactor }
@@ -22,13 +23,62 @@ fn starting_rate(household: Household) -> Rate {
   Rate { gallons: 100, degree_days: household.k_factor.units }
 }
 
-// In degree days: about six weeks of midwinter, about one, and about two.
-const memory = 1500
-const least_evidence = 300
-const least_for_gauge = 600
+// How far back each kind of span reaches, in degree days: about six weeks of midwinter, and two.
+const fill_span_reach = 1500
+const gauge_span_reach = 600
+
+// A shorter fill span is made up to this many degree days, about a week of midwinter.
+const least_fill_span = 300
 
 // In days.
 const long_absence = 7
+
+pub fn learn(household: Household, days: [Day]) -> Rate {
+  // Partial deliveries alone teach nothing.
+  claim if days.all(day => not day.has_known_level()) {
+    result.gallons == 100 and result.degree_days == household.k_factor.units
+  }
+
+  // Only a reading can replace the rate from the fills, and never with a slower one.
+  claim {
+    from_fills = rate_from_fills(household, days, marks(household, days))
+    result == from_fills
+      or (days.any(day => day.reading is not none) and not result.is_slower_than(from_fills))
+  }
+
+  // No rate that stepping back reaches is passed over, and no other is used.
+  claim result.is_fastest(rate_from_fills(household, days, marks(household, days)), household, days)
+
+  // No records can make a home seem to burn less than half of what was first thought.
+  claim 2 * result.gallons.units * household.k_factor.units >= 1000 * result.degree_days
+
+  // Nor does it seem to burn any less, until it's filled 1,500 degree days or more after its
+  // opening.
+  claim if result.is_slower_than_start(household) {
+    days.find_last_where(day => day.is_filled) is some(last) and cold_before(days, last) >= 1500
+  }
+
+  // The same goes after any fill that found the tank nearly empty.
+  claim every at, day in days {
+    if shows_nearly_empty(day, household) and result.is_slower_than_start(household) {
+      days.find_last_where(later => later.is_filled) is some(last)
+        and cold_before(days, last) - cold_before(days, at) >= 1500
+    }
+  }
+
+  // Nor does it seem to burn any less for a span with seven or more days away.
+  claim if result.is_slower_than_start(household) {
+    days.find_last_where(day => day.is_filled) is some(last)
+      and days[max(fill_span_start(days, last), 0)..last].count(day => day.is_away) < 7
+  }
+
+  known = marks(household, days)
+  from_fills = rate_from_fills(household, days, known)
+  proof from_fills.is_cautious(household, days)
+  fastest = sped_up_by_readings(from_fills, household, days, known)
+  proof fastest.stays_ahead_of_start(from_fills, household)
+  fastest
+}
 
 // Running totals since the opening, on a morning when the level was known and not just estimated.
 // `large_fills` counts those that found the tank nearly empty, and `last_run_out` is the latest day
@@ -97,25 +147,26 @@ fn rate_from_fills(household: Household, days: [Day], known: [Mark]) -> Rate {
 
   claim result.is_from_fills(household, days)
 
-  start = starting_rate(household)
-  latest = known[1..].last_where(mark => not mark.is_reading) else return start
-  earlier = known.last_where(mark => not mark.is_reading and latest.cold - mark.cold >= memory)
-    else known[0]
+  starting = starting_rate(household)
+  latest = known[1..].last_where(mark => not mark.is_reading) else return starting
+  earlier = known.last_where(
+    mark => not mark.is_reading and latest.cold - mark.cold >= fill_span_reach
+  ) else known[0]
   cold = latest.cold - earlier.cold
 
   // A few mild days say little, so the starting rate makes up the evidence that's missing.
-  degree_days = max(cold, least_evidence)
-  gallons = latest.burned - earlier.burned + start.burn(degree_days - cold)
+  degree_days = max(cold, least_fill_span)
+  gallons = latest.burned - earlier.burned + starting.burn(degree_days - cold)
 
-  at_starting_rate = start.burn(degree_days)
+  at_starting_rate = starting.burn(degree_days)
   proof compare_with_starting_burn(household, degree_days)
 
   // A gauge that read low looks like thrift over a short span. Over any span, so does a tank that
   // stood dry, or an empty home with its heat turned well down.
   was_long_away = days[earlier.day..latest.day].count(day => day.is_away) >= long_absence
-  is_doubtful = cold < memory or latest.may_have_stood_dry_since(earlier) or was_long_away
+  is_doubtful = cold < fill_span_reach or latest.may_have_stood_dry_since(earlier) or was_long_away
 
-  spec first = span_start(days, latest.day)
+  spec first = fill_span_start(days, latest.day)
   prove days.find_last_where(day => day.is_filled) == latest.day
   prove if first == -1 {
     earlier == opening
@@ -130,19 +181,19 @@ fn rate_from_fills(household: Household, days: [Day], known: [Mark]) -> Rate {
     == may_have_stood_dry(household, days, first, latest.day)
   prove was_long_away == has_week_away(days, first, latest.day)
 
-  if is_doubtful and gallons < at_starting_rate { return start }
+  if is_doubtful and gallons < at_starting_rate { return starting }
 
   // A home that seems to burn next to nothing has more likely been empty, or out of oil.
   Rate { gallons: max(gallons, at_starting_rate.div(2, :up)), degree_days }
 }
 
 // Gauges stick, so readings can only speed the rate up.
-fn sped_up(first: Rate, household: Household, days: [Day], known: [Mark]) -> Rate {
+fn sped_up_by_readings(from_fills: Rate, household: Household, days: [Day], known: [Mark]) -> Rate {
   proved require are_marks(known, household, days)
 
-  claim result.is_fastest(first, household, days)
+  claim result.is_fastest(from_fills, household, days)
 
-  var fastest = first, start = known.size - 1
+  var fastest = from_fills, start = known.size - 1
   for end in reverse 1..known.size {
     invariant 0 <= start < known.size
 
@@ -159,23 +210,23 @@ fn sped_up(first: Rate, household: Household, days: [Day], known: [Mark]) -> Rat
       fastest.keeps_up_with(household, days, known[number].day)
     }
 
-    invariant not fastest.is_slower_than(first)
-    invariant fastest == first
-      or any last in 0..days.size { fastest.is_second_rate(household, days, last) }
+    invariant not fastest.is_slower_than(from_fills)
+    invariant fastest == from_fills
+      or any last in 0..days.size { fastest.is_gauge_rate(household, days, last) }
 
     latest = known[end]
     proof marks_grow_colder(household, days, known)
-    start = known[..start + 1].find_last_where(mark => latest.cold - mark.cold >= least_for_gauge)
+    start = known[..start + 1].find_last_where(mark => latest.cold - mark.cold >= gauge_span_reach)
       else break
     earlier = known[start]
-    proof marks_give_second_span(household, days, known, start, end)
+    proof marks_give_gauge_span(household, days, known, start, end)
 
     (gallons, degree_days) = (latest.burned - earlier.burned, latest.cold - earlier.cold)
     if (latest.is_reading or earlier.is_reading) and gallons >= fastest.burn(degree_days) {
-      second = Rate { gallons, degree_days }
-      proof second.stays_ahead(fastest, household, days)
-      prove second.is_second_rate(household, days, latest.day)
-      fastest = second
+      gauged = Rate { gallons, degree_days }
+      proof gauged.stays_ahead(fastest, household, days)
+      prove gauged.is_gauge_rate(household, days, latest.day)
+      fastest = gauged
     }
 
     prove fastest.keeps_up_with(household, days, latest.day)
@@ -184,52 +235,5 @@ fn sped_up(first: Rate, household: Household, days: [Day], known: [Mark]) -> Rat
     if not latest.may_have_stood_dry_since(earlier) { break }
   }
 
-  fastest
-}
-
-pub fn learn(household: Household, days: [Day]) -> Rate {
-  // Partial deliveries alone teach nothing.
-  claim if days.all(day => not day.has_known_level()) {
-    result.gallons == 100 and result.degree_days == household.k_factor.units
-  }
-
-  // Only a reading can replace the rate from the fills, and never with a slower one.
-  claim {
-    first = rate_from_fills(household, days, marks(household, days))
-    result == first
-      or (days.any(day => day.reading is not none) and not result.is_slower_than(first))
-  }
-
-  // No rate that stepping back reaches is passed over, and no other is used.
-  claim result.is_fastest(rate_from_fills(household, days, marks(household, days)), household, days)
-
-  // No records can make a home seem to burn less than half of what was first thought.
-  claim 2 * result.gallons.units * household.k_factor.units >= 1000 * result.degree_days
-
-  // Nor does it seem to burn any less, until it's filled 1,500 degree days or more after its
-  // opening.
-  claim if result.is_slower_than_start(household) {
-    days.find_last_where(day => day.is_filled) is some(last) and cold_before(days, last) >= 1500
-  }
-
-  // The same goes after any fill that found the tank nearly empty.
-  claim every at, day in days {
-    if shows_nearly_empty(day, household) and result.is_slower_than_start(household) {
-      days.find_last_where(later => later.is_filled) is some(last)
-        and cold_before(days, last) - cold_before(days, at) >= 1500
-    }
-  }
-
-  // Nor does it seem to burn any less for a span with seven or more days away.
-  claim if result.is_slower_than_start(household) {
-    days.find_last_where(day => day.is_filled) is some(last)
-      and days[max(span_start(days, last), 0)..last].count(day => day.is_away) < 7
-  }
-
-  known = marks(household, days)
-  from_fills = rate_from_fills(household, days, known)
-  proof from_fills.is_cautious(household, days)
-  fastest = sped_up(from_fills, household, days, known)
-  proof fastest.stays_ahead_of_start(from_fills, household)
   fastest
 }

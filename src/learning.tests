@@ -78,7 +78,7 @@ test "a reading speeds the rate up over 600 degree days or more, and never slows
   expect learned(100, [], [(20, each(50, 100, 200))]) == 5
 }
 
-test "the second rate is from the latest pair of known levels, if either is a reading" {
+test "the gauge rate is from the latest pair of known levels, if either is a reading" {
   expect learned(200, [], [(9, 200), (10, 170), (11, 200), (30, 20)]) == 4
   expect learned(200, [slip(1, 30, 150, :full)], [(10, 200)]) == 4
 
@@ -93,7 +93,7 @@ test "a span can't slow the rate if the home ran out after its first day, and by
   expect learned(200, fills, [(each(9, 10), 0)]) == 9.38
   expect learned(200, fills, [(each(11, 60), 0.1)]) == 9.38
 
-  // This is the second rate: 360 gallons in 51 days.
+  // This is the gauge rate: 360 gallons in 51 days.
   expect learned(200, fills, [(61, 0)]) == 4.25
 }
 

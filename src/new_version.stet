@@ -189,7 +189,7 @@ pub proof fn readings_never_slow_the_rate(account: Account, weather: Weather, ro
 
   if diary.write(account, weather, round) returns days
       and diary.write(account.without_readings(), weather, round) returns unread {
-    learning.readings_never_slow(account.household, days, unread)
+    learning.readings_can_only_speed_up(account.household, days, unread)
   }
 }
 
@@ -225,6 +225,6 @@ pub proof fn run_out_never_slows_the_rate(
   if diary.write(account, weather, round) returns days
       and diary.write(reported, weather, round) returns with_run_out
       and (every at, past in days { at < day or not past.has_known_level() }) {
-    learning.later_run_outs_never_slow(account.household, days, with_run_out)
+    learning.later_run_outs_undo_no_rate(account.household, days, with_run_out)
   }
 }

@@ -66,8 +66,8 @@ proof fn Rate.is_cautious(self, household: Household, days: [Day]) {
   claim if @is_slower_than_start(household) {
     days.find_last_where(day => day.is_filled) is some(last)
       and cold_before(days, last) >= 1500
-      and span_start(days, last) < last
-      and not has_week_away(days, span_start(days, last), last)
+      and fill_span_start(days, last) < last
+      and not has_week_away(days, fill_span_start(days, last), last)
       and every at, day in days {
         if shows_nearly_empty(day, household) {
           cold_before(days, last) - cold_before(days, at) >= 1500
@@ -93,7 +93,7 @@ proof fn marks_grow_colder(household: Household, days: [Day], known: [Mark]) {
   }
 }
 
-proof fn marks_give_second_span(
+proof fn marks_give_gauge_span(
   household: Household,
   days: [Day],
   known: [Mark],
@@ -106,27 +106,29 @@ proof fn marks_give_second_span(
 
   spec latest = known[end]
   spec earlier = known[start]
-  claim second_burn(household, days, latest.day) == latest.burned.units - earlier.burned.units
-  claim second_cold(days, latest.day) == latest.cold - earlier.cold
+  claim gauge_span_burn(household, days, latest.day) == latest.burned.units - earlier.burned.units
+  claim gauge_span_cold(days, latest.day) == latest.cold - earlier.cold
   claim is_stepped_back_from(household, days, latest.day)
     == latest.may_have_stood_dry_since(earlier)
-  claim (days.get(second_start(days, latest.day))?.is_filled == false) == earlier.is_reading
+  claim (days.get(gauge_span_start(days, latest.day))?.is_filled == false) == earlier.is_reading
 
-  prove second_start(days, latest.day) == if start == 0 { -1 } else { earlier.day }
+  prove gauge_span_start(days, latest.day) == if start == 0 { -1 } else { earlier.day }
 }
 
 // Two histories that differ in their readings.
 
-// Whether two histories differ only in their readings, and `days` has every run-out that `other`
-// has.
-spec fn has_all_run_outs(days: [Day], other: [Day]) -> Bool {
+spec fn differ_only_in_readings(days: [Day], other: [Day]) -> Bool {
   days.size == other.size and every at, day in other {
-    (day.reading != 0 or days[at].reading == 0)
-      and day.cold == days[at].cold
+    day.cold == days[at].cold
       and day.delivered == days[at].delivered
       and day.is_filled == days[at].is_filled
       and day.is_away == days[at].is_away
   }
+}
+
+// Whether `days` has every run-out that `other` has.
+spec fn has_all_run_outs(days: [Day], other: [Day]) -> Bool {
+  every at, day in other { day.reading != 0 or days.get(at)?.reading == 0 }
 }
 
 spec fn has_same_totals(household: Household, days: [Day], other: [Day], at: Int) -> Bool {
@@ -140,21 +142,22 @@ spec fn has_same_totals(household: Household, days: [Day], other: [Day], at: Int
 }
 
 proof fn totals_ignore_readings(household: Household, days: [Day], other: [Day], at: Int) {
-  require has_all_run_outs(days, other), -1 <= at < days.size
+  require differ_only_in_readings(days, other), -1 <= at < days.size
 
   claim has_same_totals(household, days, other, at)
 
   if at >= 0 { totals_ignore_readings(household, days, other, at - 1) }
 }
 
-proof fn run_outs_never_slow(
+// More run-outs leave the fill span where it is, so the rate from the fills is no slower.
+proof fn run_outs_only_cast_doubt_on_fills(
   household: Household,
   days: [Day],
   other: [Day],
   ours: Rate,
   theirs: Rate,
 ) {
-  require has_all_run_outs(days, other)
+  require differ_only_in_readings(days, other), has_all_run_outs(days, other)
   require ours.is_from_fills(household, days), theirs.is_from_fills(household, other)
 
   claim not ours.is_slower_than(theirs)
@@ -166,8 +169,8 @@ proof fn run_outs_never_slow(
     totals_ignore_readings(household, days, other, at)
   }
 
-  first = span_start(days, last)
-  prove first == span_start(other, last)
+  first = fill_span_start(days, last)
+  prove first == fill_span_start(other, last)
   prove burned_in_span(household, days, first, last)
     == burned_in_span(household, other, first, last)
   prove has_week_away(days, first, last) == has_week_away(other, first, last)
@@ -179,10 +182,11 @@ proof fn run_outs_never_slow(
 }
 
 pub spec fn are_same_but_unread(days: [Day], unread: [Day]) -> Bool {
-  has_all_run_outs(days, unread) and every day in unread { day.reading is none }
+  differ_only_in_readings(days, unread) and every day in unread { day.reading is none }
 }
 
-pub proof fn readings_never_slow(household: Household, days: [Day], unread: [Day]) {
+// The learned rate is no slower than with all the readings left out.
+pub proof fn readings_can_only_speed_up(household: Household, days: [Day], unread: [Day]) {
   require are_same_but_unread(days, unread)
 
   claim if learn(household, days) returns ours and learn(household, unread) returns theirs {
@@ -190,25 +194,26 @@ pub proof fn readings_never_slow(household: Household, days: [Day], unread: [Day
   }
 
   if learn(household, days) returns ours and learn(household, unread) returns theirs {
-    prove every first: Rate {
-      if first.is_from_fills(household, days) and not ours.is_slower_than(first) {
+    prove every from_fills: Rate {
+      if from_fills.is_from_fills(household, days) and not ours.is_slower_than(from_fills) {
         not ours.is_slower_than(theirs)
       }
     } by {
-      run_outs_never_slow(household, days, unread, first, theirs)
+      run_outs_only_cast_doubt_on_fills(household, days, unread, from_fills, theirs)
     }
   }
 }
 
 // Whether `reported` is `days`, but for any run-outs that are later than the last known level.
 pub spec fn adds_later_run_outs(days: [Day], reported: [Day]) -> Bool {
-  has_all_run_outs(reported, days) and every at, day in reported {
+  differ_only_in_readings(reported, days) and every at, day in reported {
     day.reading == days[at].reading
       or (day.reading == 0 and every later in at..days.size { not days[later].has_known_level() })
   }
 }
 
-pub proof fn later_run_outs_never_slow(household: Household, days: [Day], reported: [Day]) {
+// Every gauge rate is still reached after such run-outs, so the learned rate is no slower.
+pub proof fn later_run_outs_undo_no_rate(household: Household, days: [Day], reported: [Day]) {
   require adds_later_run_outs(days, reported)
 
   claim if learn(household, days) returns was and learn(household, reported) returns now {
@@ -221,45 +226,45 @@ pub proof fn later_run_outs_never_slow(household: Household, days: [Day], report
         not ours.is_slower_than(theirs)
       }
     } by {
-      run_outs_never_slow(household, reported, days, ours, theirs)
+      run_outs_only_cast_doubt_on_fills(household, reported, days, ours, theirs)
     }
 
     prove every last in 0..days.size {
-      if was.is_second_rate(household, days, last) { was.is_second_rate(household, reported, last) }
+      if was.is_gauge_rate(household, days, last) { was.is_gauge_rate(household, reported, last) }
     } by {
-      was.stays_a_second_rate(household, days, reported, last)
+      was.stays_a_gauge_rate(household, days, reported, last)
     }
   }
 }
 
-proof fn Rate.stays_a_second_rate(
+proof fn Rate.stays_a_gauge_rate(
   self,
   household: Household,
   days: [Day],
   reported: [Day],
   last: Int,
 ) {
-  require adds_later_run_outs(days, reported), @is_second_rate(household, days, last)
+  require adds_later_run_outs(days, reported), @is_gauge_rate(household, days, last)
 
-  claim @is_second_rate(household, reported, last)
+  claim @is_gauge_rate(household, reported, last)
 
   prove every at in -1..days.size { has_same_totals(household, reported, days, at) } by {
     totals_ignore_readings(household, reported, days, at)
   }
 
-  second_span_stays(household, days, reported, last)
+  gauge_span_stays(household, days, reported, last)
   prove every later in last + 1..days.size {
     if reported[later].has_known_level() { is_stepped_back_from(household, reported, later) }
   } by {
-    if days[later].has_known_level() { second_span_stays(household, days, reported, later) }
+    if days[later].has_known_level() { gauge_span_stays(household, days, reported, later) }
   }
 }
 
-proof fn second_span_stays(household: Household, days: [Day], reported: [Day], last: Int) {
+proof fn gauge_span_stays(household: Household, days: [Day], reported: [Day], last: Int) {
   require adds_later_run_outs(days, reported), 0 <= last < days.size, days[last].has_known_level()
 
-  claim second_start(reported, last) == second_start(days, last)
-  claim second_burn(household, reported, last) == second_burn(household, days, last)
+  claim gauge_span_start(reported, last) == gauge_span_start(days, last)
+  claim gauge_span_burn(household, reported, last) == gauge_span_burn(household, days, last)
   claim is_stepped_back_from(household, reported, last)
     == is_stepped_back_from(household, days, last)
 

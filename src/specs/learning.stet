@@ -79,7 +79,7 @@ spec fn are_marks(known: [Mark], household: Household, days: [Day]) -> Bool {
     }
 }
 
-// Spans of either kind.
+// Spans of either kind, which run from the day `first` to the day `last`.
 
 spec fn burned_in_span(household: Household, days: [Day], first: Int, last: Int) -> Int {
   burned_before_known(household, days, last) - burned_before_known(household, days, first)
@@ -103,7 +103,7 @@ spec fn is_fill_long_before(days: [Day], at: Int, last: Int) -> Bool {
 }
 
 // Day -1 is the opening.
-spec fn span_start(days: [Day], last: Int) -> Int {
+spec fn fill_span_start(days: [Day], last: Int) -> Int {
   claim result == -1 or is_fill_long_before(days, result, last)
   claim every at in result + 1..days.size { not is_fill_long_before(days, at, last) }
 
@@ -137,7 +137,7 @@ spec fn Rate.is_learned_from(
 spec fn Rate.is_from_fills(self, household: Household, days: [Day]) -> Bool {
   last = days.find_last_where(day => day.is_filled)
     else return @gallons == 100 and @degree_days == household.k_factor.units
-  first = span_start(days, last)
+  first = fill_span_start(days, last)
   @is_learned_from(
     household,
     burned_in_span(household, days, first, last),
@@ -154,52 +154,53 @@ spec fn is_known_long_before(days: [Day], at: Int, last: Int) -> Bool {
     and cold_before(days, last) - cold_before(days, at) >= 600
 }
 
-spec fn second_start(days: [Day], last: Int) -> Int {
+spec fn gauge_span_start(days: [Day], last: Int) -> Int {
   claim result == -1 or is_known_long_before(days, result, last)
   claim every at in result + 1..days.size { not is_known_long_before(days, at, last) }
 
   range_list(0, days.size).find_last_where(at => is_known_long_before(days, at, last)) else -1
 }
 
-spec fn second_burn(household: Household, days: [Day], last: Int) -> Int {
-  burned_in_span(household, days, second_start(days, last), last)
+spec fn gauge_span_burn(household: Household, days: [Day], last: Int) -> Int {
+  burned_in_span(household, days, gauge_span_start(days, last), last)
 }
 
-spec fn second_cold(days: [Day], last: Int) -> Int {
-  cold_before(days, last) - cold_before(days, second_start(days, last))
+spec fn gauge_span_cold(days: [Day], last: Int) -> Int {
+  cold_before(days, last) - cold_before(days, gauge_span_start(days, last))
 }
 
 spec fn is_stepped_back_from(household: Household, days: [Day], last: Int) -> Bool {
-  may_have_stood_dry(household, days, second_start(days, last), last)
+  may_have_stood_dry(household, days, gauge_span_start(days, last), last)
 }
 
-// Whether a second span ends on this day, has a reading at either end, and is reached by stepping
+// Whether a gauge span ends on this day, has a reading at either end, and is reached by stepping
 // back from every later known level.
-spec fn gives_second_rate(household: Household, days: [Day], last: Int) -> Bool {
+spec fn gives_gauge_rate(household: Household, days: [Day], last: Int) -> Bool {
   days.get(last) is some(day)
     and day.has_known_level()
     and cold_before(days, last) >= 600
-    and (not day.is_filled or days.get(second_start(days, last))?.is_filled == false)
+    and (not day.is_filled or days.get(gauge_span_start(days, last))?.is_filled == false)
     and every later in last + 1..days.size {
       if days[later].has_known_level() { is_stepped_back_from(household, days, later) }
     }
 }
 
-spec fn Rate.is_second_rate(self, household: Household, days: [Day], last: Int) -> Bool {
-  gives_second_rate(household, days, last)
-    and @gallons.units == second_burn(household, days, last)
-    and @degree_days == second_cold(days, last)
+spec fn Rate.is_gauge_rate(self, household: Household, days: [Day], last: Int) -> Bool {
+  gives_gauge_rate(household, days, last)
+    and @gallons.units == gauge_span_burn(household, days, last)
+    and @degree_days == gauge_span_cold(days, last)
 }
 
-// Whether this is at least as fast as any second rate whose span ends on this day.
+// Whether this is at least as fast as any gauge rate whose span ends on this day.
 spec fn Rate.keeps_up_with(self, household: Household, days: [Day], last: Int) -> Bool {
-  not gives_second_rate(household, days, last)
-    or @gallons.units * second_cold(days, last) >= second_burn(household, days, last) * @degree_days
+  not gives_gauge_rate(household, days, last)
+    or @gallons.units * gauge_span_cold(days, last)
+      >= gauge_span_burn(household, days, last) * @degree_days
 }
 
-// Whether this is the fastest of `first` and all the second rates.
-spec fn Rate.is_fastest(self, first: Rate, household: Household, days: [Day]) -> Bool {
-  not @is_slower_than(first)
+// Whether this is the fastest of `from_fills` and all the gauge rates.
+spec fn Rate.is_fastest(self, from_fills: Rate, household: Household, days: [Day]) -> Bool {
+  not @is_slower_than(from_fills)
     and (every last in 0..days.size { @keeps_up_with(household, days, last) })
-    and (self == first or any last in 0..days.size { @is_second_rate(household, days, last) })
+    and (self == from_fills or any last in 0..days.size { @is_gauge_rate(household, days, last) })
 }
