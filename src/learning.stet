@@ -81,28 +81,27 @@ pub fn learn(household: Household, days: [Day]) -> Rate {
 }
 
 // Running totals since the opening, on a morning when the level was known and not just estimated.
-// `large_fills` counts those that found the tank nearly empty, and `last_run_out` is the latest day
-// so far with a reading of 0, or else the opening's.
 data Mark {
-  day: Size,
+  day: Int,
   is_reading: Bool,
   cold: Size,
   burned: Gallons,
-  large_fills: Size,
-  last_run_out: Size,
+  large_fills: Size,    // those that found the tank nearly empty
+  last_run_out: Size?,  // the latest day so far with a reading of 0
 }
 
+// The opening comes before any fill on day 0, so it's day -1, here and in the specs.
 const opening = Mark {
-  day: 0,
+  day: -1,
   is_reading: false,
   cold: 0,
   burned: 0,
   large_fills: 0,
-  last_run_out: 0,
+  last_run_out: none,
 }
 
 fn Mark.may_have_stood_dry_since(self, earlier: Mark) -> Bool {
-  @large_fills > earlier.large_fills or @last_run_out > earlier.day
+  @large_fills > earlier.large_fills or (@last_run_out is some(day) and day > earlier.day)
 }
 
 // The level is only known at the opening, after a fill and at a reading. A partial delivery makes
@@ -113,14 +112,15 @@ fn marks(household: Household, days: [Day]) -> List<Mark> {
   claim are_marks(result, household, days)
 
   var found: List<Mark> = [opening]
-  var cold = 0, supplied = household.opening_gallons, large_fills = 0, last_run_out = 0
+  var cold = 0, supplied = household.opening_gallons, large_fills = 0
+  var last_run_out: Size? = none
   for done, day in days {
     invariant cold == days[..done].sum(seen => seen.cold)
     invariant supplied.units
       == household.opening_gallons.units + days[..done].sum(seen => seen.delivered.units)
 
     invariant large_fills == days[..done].count(seen => shows_nearly_empty(seen, household))
-    invariant last_run_out == (days[..done].find_last_where(seen => seen.reading == 0) else 0)
+    invariant last_run_out == days[..done].find_last_where(seen => seen.reading == 0)
     invariant every number in 1..found.size {
       found[number].day < done and is_mark_of(found[number], household, days)
     }
@@ -163,23 +163,14 @@ fn rate_from_fills(household: Household, days: [Day], known: [Mark]) -> Rate {
 
   // A gauge that read low looks like thrift over a short span. Over any span, so does a tank that
   // stood dry, or an empty home with its heat turned well down.
-  was_long_away = days[earlier.day..latest.day].count(day => day.is_away) >= long_absence
-  is_doubtful = cold < fill_span_reach or latest.may_have_stood_dry_since(earlier) or was_long_away
+  days_away = days[max(earlier.day, 0)..latest.day].count(day => day.is_away)
+  is_doubtful =
+    cold < fill_span_reach or latest.may_have_stood_dry_since(earlier) or days_away >= long_absence
 
-  spec first = fill_span_start(days, latest.day)
   prove days.find_last_where(day => day.is_filled) == latest.day
-  prove if first == -1 {
-    earlier == opening
-  } else {
-    earlier.day == first and is_mark_of(earlier, household, days)
-  }
-
-  prove burned_in_span(household, days, first, latest.day)
-    == latest.burned.units - earlier.burned.units
-  prove cold == cold_before(days, latest.day) - cold_before(days, first)
-  prove latest.may_have_stood_dry_since(earlier)
-    == may_have_stood_dry(household, days, first, latest.day)
-  prove was_long_away == has_week_away(days, first, latest.day)
+  prove earlier.day == fill_span_start(days, latest.day)
+  proof marks_give_span(household, days, earlier, latest)
+  prove (days_away >= long_absence) == has_week_away(days, earlier.day, latest.day)
 
   if is_doubtful and gallons < at_starting_rate { return starting }
 

@@ -93,6 +93,17 @@ proof fn marks_grow_colder(household: Household, days: [Day], known: [Mark]) {
   }
 }
 
+proof fn marks_give_span(household: Household, days: [Day], earlier: Mark, latest: Mark) {
+  require earlier == opening or is_mark_of(earlier, household, days)
+  require is_mark_of(latest, household, days)
+
+  claim burned_in_span(household, days, earlier.day, latest.day)
+    == latest.burned.units - earlier.burned.units
+  claim cold_before(days, latest.day) - cold_before(days, earlier.day) == latest.cold - earlier.cold
+  claim may_have_stood_dry(household, days, earlier.day, latest.day)
+    == latest.may_have_stood_dry_since(earlier)
+}
+
 proof fn marks_give_gauge_span(
   household: Household,
   days: [Day],
@@ -112,7 +123,8 @@ proof fn marks_give_gauge_span(
     == latest.may_have_stood_dry_since(earlier)
   claim (days.get(gauge_span_start(days, latest.day))?.is_filled == false) == earlier.is_reading
 
-  prove gauge_span_start(days, latest.day) == if start == 0 { -1 } else { earlier.day }
+  prove gauge_span_start(days, latest.day) == earlier.day
+  marks_give_span(household, days, earlier, latest)
 }
 
 // Two histories that differ in their readings.

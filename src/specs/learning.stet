@@ -1,5 +1,6 @@
 // What the claims in learning.stet mean. None of this runs. It states the rules a second time, with
-// its own numbers, so that one slip can't change both the code and its check.
+// its own numbers, so that one slip can't change both the code and its check. Days are numbered
+// by their place in `days`, and day -1 is the opening.
 part of learning
 
 // Rates.
@@ -62,8 +63,7 @@ spec fn is_mark_of(mark: Mark, household: Household, days: [Day]) -> Bool {
     and mark.cold == cold_before(days, mark.day)
     and mark.burned.units == burned_before_known(household, days, mark.day)
     and mark.large_fills == large_fills_through(household, days, mark.day)
-    and mark.last_run_out
-      == (days[..mark.day + 1].find_last_where(past => past.reading == 0) else 0)
+    and mark.last_run_out == days[..mark.day + 1].find_last_where(past => past.reading == 0)
 }
 
 spec fn are_marks(known: [Mark], household: Household, days: [Day]) -> Bool {
@@ -87,7 +87,7 @@ spec fn burned_in_span(household: Household, days: [Day], first: Int, last: Int)
 
 spec fn may_have_stood_dry(household: Household, days: [Day], first: Int, last: Int) -> Bool {
   large_fills_through(household, days, last) > large_fills_through(household, days, first)
-    or any at, day in days { max(first, 0) < at <= last and day.reading == 0 }
+    or any at, day in days { first < at <= last and day.reading == 0 }
 }
 
 spec fn has_week_away(days: [Day], first: Int, last: Int) -> Bool {
@@ -102,7 +102,6 @@ spec fn is_fill_long_before(days: [Day], at: Int, last: Int) -> Bool {
   days.get(at)?.is_filled == true and cold_before(days, last) - cold_before(days, at) >= 1500
 }
 
-// Day -1 is the opening.
 spec fn fill_span_start(days: [Day], last: Int) -> Int {
   claim result == -1 or is_fill_long_before(days, result, last)
   claim every at in result + 1..days.size { not is_fill_long_before(days, at, last) }
