@@ -39,14 +39,7 @@ pub fn learn(household: Household, days: [Day]) -> Rate {
     result.gallons == 100 and result.degree_days == household.k_factor.units
   }
 
-  // Only a reading can replace the rate from the fills, and never with a slower one.
-  claim {
-    from_fills = rate_from_fills(household, days, marks(household, days))
-    result == from_fills
-      or (days.any(day => day.reading is not none) and not result.is_slower_than(from_fills))
-  }
-
-  // No rate that stepping back reaches is passed over, and no other is used.
+  // The rate from the fills or a gauge rate is used, and none that's faster is passed over.
   claim result.is_fastest(rate_from_fills(household, days, marks(household, days)), household, days)
 
   // No records can make a home seem to burn less than half of what was first thought.

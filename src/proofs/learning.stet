@@ -85,6 +85,20 @@ proof fn Rate.is_cautious(self, household: Household, days: [Day]) {
   }
 }
 
+// Only a reading can replace the rate from the fills, and never with a slower one. Nothing calls
+// this. It's a check on `is_fastest`, which `learn` claims of its result.
+pub proof fn only_readings_replace_the_rate(
+  from_fills: Rate,
+  learned: Rate,
+  household: Household,
+  days: [Day],
+) {
+  require learned.is_fastest(from_fills, household, days)
+
+  claim learned == from_fills
+    or (days.any(day => day.reading is not none) and not learned.is_slower_than(from_fills))
+}
+
 proof fn marks_grow_colder(household: Household, days: [Day], known: [Mark]) {
   require are_marks(known, household, days)
 
