@@ -6,6 +6,7 @@ import ./offices
 
 pub const expected_replay: [u8] = embed "../test/replay.out"
 pub const expected_ringing: [u8] = embed "../test/replay-ring.out"
+const expected_small_replay: [u8] = embed "../test/replay-small.out"
 
 pub fn with_files(files: [(Str, [u8])], scene: fn()) {
   scenarios.run(main, autostart: false, files: files, scene)
@@ -79,6 +80,13 @@ test "a winter is replayed" with scenarios {
     expect run_command("replay") == CommandResult { stdout: expected_replay.utf8_lossy() }
     expect run_command("replay --ring") == CommandResult { stdout: expected_ringing.utf8_lossy() }
     expect run_command("replay --households 0").exit_code == 2
+  })
+}
+
+test "--seed and --households choose the winter" with scenarios {
+  with_files([], () => {
+    expect run_command("replay --seed 3 --households 3")
+      == CommandResult { stdout: expected_small_replay.utf8_lossy() }
   })
 }
 

@@ -94,3 +94,35 @@ test "a readings.csv that's empty or unreadable isn't taken for an absent one" w
     expect run_command("review example --on 2027-01-11").exit_code == 2
   })
 }
+
+test "a reused number, an unknown household or missing weather refuses the records" with scenarios {
+  valid = SteadyOffice {
+    cold: 40,
+    weather_days: 17,
+    households: ["H1,Ames,250,2026-12-01,100,5", "H2,Baptiste,250,2026-12-01,100,5"],
+  }
+
+  (office, message) = each(
+    (
+      SteadyOffice {
+        ..valid,
+        slips: [
+          "S7,H1,2026-12-06,2026-12-06,100,partial", "s7,H2,2026-12-06,2026-12-06,100,partial",
+        ],
+      },
+      "slips.csv: line 3: slip S7 has the number of a different delivery",
+    ),
+    (
+      SteadyOffice { ..valid, absences: ["H1,2026-12-02,2026-12-04", "H9,2026-12-02,2026-12-04"] },
+      "absences.csv: line 3: there's no household H9",
+    ),
+    (
+      SteadyOffice { ..valid, weather_days: 16 },
+      "weather.csv: needs the weather or a forecast for each day from 2026-12-11 to the eve of 2026-12-18",
+    ),
+  )
+
+  office.run(() => {
+    expect run_command("review office --on 2026-12-11") == refused(1, message)
+  })
+}

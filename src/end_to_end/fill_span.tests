@@ -167,3 +167,34 @@ test "a span with seven days away may speed the rate up, but not slow it" with s
     H2 Baptiste      100  2027-01-30
     """)
 }
+
+test "a rate is at least half the starting one, is padded if short, and forgets old fills"
+    with scenarios {
+  // H1 seems to burn next to nothing, H2's span is one day, and H3's begins at its first fill.
+  office = SteadyOffice {
+    cold: 40,
+    weather_days: 104,
+    households: [
+      "H1,Ames,100,2026-12-01,100,10", "H2,Baptiste,250,2027-01-20,250,5",
+      "H3,Cyr,250,2026-12-01,250,5",
+    ],
+    slips: [
+      "S1,H1,2027-01-10,2027-01-10,10,full", "S2,H2,2027-01-21,2027-01-21,23,full",
+      "S3,H3,2026-12-11,2026-12-11,200,full", "S4,H3,2026-12-31,2026-12-31,100,full",
+      "S5,H3,2027-01-20,2027-01-20,100,full",
+    ],
+  }
+
+  office.expect_review(on: "2027-02-12", next: "2027-03-14", report: """
+    Round of 2027-02-12, with the next on 2027-03-14
+    Of 3 households, the old version lists 2, the new 3, and both 2.
+
+    Review list, most urgent first: 3
+    Household    Old gal      K  Dry on      List  New gal      K  Dry on      List  Left waiting  Notes
+    H2 Baptiste       15   3.75  2027-02-13  yes        30   4.00  2027-02-14  yes
+    H1 Ames           12  15.00  2027-02-16  yes        34  20.00  2027-02-28  yes
+    H3 Cyr           115   6.82  2027-03-03  no        135   8.00  2027-03-10  yes   by OLD
+
+    On both delivery lists, and expected to last: none
+    """)
+}

@@ -1,5 +1,5 @@
 // Which slips count, and in what order the old version is given them.
-import server/scenarios
+import server/scenarios { CommandResult, run_command, write_file }
 import ./steady_office { SteadyOffice }
 
 test "equal deliveries both count if their digits or their dates differ" with scenarios {
@@ -52,4 +52,37 @@ test "the old version posts S99 before S100, and A200 before B7" with scenarios 
 
     On both delivery lists, and expected to last: none
     """)
+}
+
+test "a spreadsheet's copies of a slip count once, from the earliest to arrive" with scenarios {
+  // The round doesn't know H2's slip yet.
+  office = SteadyOffice {
+    cold: 40,
+    households: ["H1,Ames,250,2026-12-01,100,5", "H2,Baptiste,250,2026-12-01,100,5"],
+  }
+
+  slips = """
+    Supplier, Fill ,GALLONS,Number,Household,Delivered,Received
+    Acme,partial,100,s101,H1,2026-12-06,2026-12-30
+    ,,,,,,
+    Acme,partial,100, S101 ,H1,2026-12-06,2026-12-09
+    "Acme, Inc.",partial,100.0,S101,H1,2026-12-06,2026-12-12
+    Acme,full,190,S102,H2,2026-12-06,2026-12-22
+    """
+  report = """
+    Round of 2026-12-21, with the next on 2026-12-28
+    Of 2 households, the old version lists 1, the new 2, and both 1.
+
+    Review list, most urgent first: 2
+    Household    Old gal     K  Dry on      List  New gal     K  Dry on      List  Left waiting  Notes
+    H2 Baptiste        0  5.00  2026-12-21  yes         0  5.00  2026-12-21  yes
+    H1 Ames          133  4.10  -           no         40  5.00  2026-12-25  yes   by OLD        partial fill, late slip
+
+    On both delivery lists, and expected to last: none
+    """
+
+  office.run(() => {
+    write_file("office/slips.csv", "{slips}\n".replace("\n", "\r\n"))
+    expect run_command("review office --on 2026-12-21") == CommandResult { stdout: "{report}\n" }
+  })
 }
