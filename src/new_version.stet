@@ -1,33 +1,20 @@
 // The replacement's forecast, and its rule for who is urgent.
 import time
 import ./account { Account, Gallons, Slip, Volume }
-import ./diary { Day }
-import ./learning { Rate }
+import ./diary
+import ./learning
 import ./round { Forecast, Round }
 import ./tank
 import ./weather { Weather }
 
-// Day 0 is the opening.
-pub fn last_known_day(days: [Day]) -> Size {
-  days.find_last_where(day => day.has_known_level()) else 0
-}
-
-// The degree days since the level was last known, by the end of these days.
-fn estimate_age(days: [Day]) -> Size {
-  claim result == tank.cold_since_known(days)
-
-  days[last_known_day(days)..].sum(day => day.cold)
-}
-
-pub fn burn_since_known(days: [Day], rate: Rate) -> Gallons { rate.burn(estimate_age(days)) }
-
 // The oil that should still be in the tank at the next round. It's a tenth of the tank, and more as
 // the estimate ages: 15% of what's been burned since the level was last known, up to a quarter
 // tank.
-fn reserve(capacity: Volume, days: [Day], rate: Rate) -> Gallons {
+fn reserve(capacity: Volume, burned: Gallons) -> Gallons {
+  proved require burned >= 0
+
   claim result > 0
 
-  burned = burn_since_known(days, rate)
   capacity.div(10, :up) + min((burned * 15).div(100, :up), capacity.div(4, :up))
 }
 
@@ -96,8 +83,9 @@ pub fn forecast(account: Account, weather: Weather, round: Round) -> Forecast {
   // ends with an empty tank.
   claim {
     history = diary.write(account, weather, round)
-    left = tank.levels(account.household, history, learning.learn(account.household, history))
+    learned = learning.learn(account.household, history)
     start = time.days_between(account.household.opened, round.date)
+    left = tank.estimate(account.household, history, learned, start).levels
     end = time.days_between(account.household.opened, result.dry_on else round.next)
     start <= end <= history.size
       and result.gallons.units == tank.level_on(left, account.household, history, start)
@@ -115,8 +103,9 @@ pub fn forecast(account: Account, weather: Weather, round: Round) -> Forecast {
   household = account.household
   days = diary.write(account, weather, round)
   rate = learning.learn(household, days)
-  levels = tank.levels(household, days, rate)
   today = time.days_between(household.opened, round.date)
+  estimate = tank.estimate(household, days, rate, today)
+  levels = estimate.levels
   dry_on = round.first_day_where(elapsed => levels[today + elapsed + 1] == 0)
   proof tank.level_is_on_record(household, days, rate, levels, today)
   prove every partial in account.slips.values() {
@@ -152,16 +141,11 @@ pub fn forecast(account: Account, weather: Weather, round: Round) -> Forecast {
   }
 
   Forecast {
-    gallons: tank.after_deliveries(
-      levels[today],
-      days[today],
-      household.tank_gallons,
-      estimate_age(days[..today]),
-    ),
+    gallons: estimate.gallons_today,
     k_factor: rate.k_factor(),
     dry_on,
     is_listed: dry_on is not none
-      or levels[days.size] < reserve(household.tank_gallons, days, rate),
+      or levels[days.size] < reserve(household.tank_gallons, rate.burn(estimate.cold_since_known)),
   }
 }
 

@@ -12,10 +12,7 @@ test "a household is listed if the week would eat into its reserve" {
   expect not forecast(account_with(68.3, []), steady_cold(), week_from(0)).is_listed
 }
 
-test "the reserve stops growing" {
-  days = List.filled(100, Day { cold: 30, delivered: 0, is_filled: false })
-  expect reserve(200, days, Rate { gallons: 1, degree_days: 5 }) == 70
-}
+test "the reserve stops growing" { expect reserve(200, burned: 600) == 70 }
 
 test "a cold snap makes a comfortable level urgent" {
   expect forecast(account_with(80, []), weather_of(List.filled(7, 70)), week_from(0)).dry_on

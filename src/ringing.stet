@@ -15,16 +15,22 @@ pub fn call_for(account: Account, weather: Weather, round: Round) -> Call? {
   household = account.household
   if household.opened > round.date { return none }
   days = diary.write(account, weather, round)
-  days_ago = time.days_between(household.opened, round.date) - new_version.last_known_day(days)
-  if days_ago == 0 { return none }
+  today = time.days_between(household.opened, round.date)
+  if today == 0 or days[today].has_known_level() { return none }
 
   rate = learning.learn(household, days)
-  at_next_round = tank.levels(household, days, rate)[days.size]
-  if at_next_round * 2 > new_version.burn_since_known(days, rate) { return none }
+  estimate = tank.estimate(household, days, rate, today)
+  at_next_round = estimate.levels[days.size]
+  if at_next_round * 2 > rate.burn(estimate.cold_since_known) { return none }
 
   forecast = new_version.forecast(account, weather, round)
   if forecast.is_listed { return none }
-  Call { household, gallons: forecast.gallons, at_next_round, last_known: round.day(-days_ago) }
+  Call {
+    household,
+    gallons: forecast.gallons,
+    at_next_round,
+    last_known: round.day(estimate.last_known_day - today),
+  }
 }
 
 // The lowest level at the next round comes first, and ties keep their order.

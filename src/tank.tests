@@ -4,6 +4,10 @@ const rate = Rate { gallons: 1, degree_days: 5 }
 
 fn partial(delivered: Gallons) -> Day { Day { cold: 30, delivered, is_filled: false } }
 
+fn levels(home: Household, days: [Day], burning: Rate) -> List<Gallons> {
+  estimate(home, days, burning, today: 0).levels
+}
+
 test "a partial delivery adds its gallons, and a fill fills the tank" {
   days = [partial(0), partial(50), Day { ..partial(50), is_filled: true }]
   expect levels(household(40), days, rate) == [40, 34, 78, 194]
