@@ -1,5 +1,5 @@
 // The replacement's forecast, and its rule for who is urgent.
-import time
+import time { Date }
 import ./account { Account, Gallons, Slip, Volume }
 import ./diary
 import ./learning
@@ -41,23 +41,38 @@ spec fn is_last_word(day: Int, account: Account, round: Round) -> Bool {
       .all(slip => slip.received > round.date or time.days_between(opened, slip.delivered) < day)
 }
 
+// A forecast, with the figures that say how far it can be trusted.
+pub data Projection {
+  forecast: Forecast,
+  at_next_round: Gallons,
+  last_known: Date,
+  burned_since_known: Gallons,  // by the next round
+}
+
 pub fn forecast(account: Account, weather: Weather, round: Round) -> Forecast {
-  claim if result.dry_on is not none { result.is_listed }
+  // So all that `project` claims is true of this too.
+  claim result == project(account, weather, round).forecast
+
+  project(account, weather, round).forecast
+}
+
+pub fn project(account: Account, weather: Weather, round: Round) -> Projection {
+  claim if result.forecast.dry_on is not none { result.forecast.is_listed }
 
   // A tank that's thought to be empty already is never passed over, even in a warm week.
-  claim if result.gallons == 0 { result.dry_on is not none }
+  claim if result.forecast.gallons == 0 { result.forecast.dry_on is not none }
 
   // After a partial delivery, the tank isn't full again until a slip or a later reading says so.
   claim every partial in account.slips.values() {
     if is_since_last_full_tank(partial, account, round) {
-      result.gallons < account.household.tank_gallons
+      result.forecast.gallons < account.household.tank_gallons
     }
   }
 
   // A home that has never been filled or read has no more than its opening and its slips show.
   claim if account.slips.values().all(slip => slip.received > round.date or slip.fill == :partial)
       and (every day, _ in account.readings { diary.reading_on(account, round, day) is none }) {
-    result.gallons.units
+    result.forecast.gallons.units
       <= account.household.opening_gallons.units
         + account.slips.values()
           .sum(slip => if slip.received <= round.date { slip.gallons.units } else { 0 })
@@ -68,15 +83,15 @@ pub fn forecast(account: Account, weather: Weather, round: Round) -> Forecast {
     history = diary.write(account, weather, round)
     learned = learning.learn(account.household, history)
     start = time.days_between(account.household.opened, round.date)
-    0 <= result.gallons <= account.household.tank_gallons
-      and result.gallons.units
+    0 <= result.forecast.gallons <= account.household.tank_gallons
+      and result.forecast.gallons.units
         <= tank.oil_on_record(account.household, history[..start + 1], learned)
-      and result.k_factor == learned.k_factor()
+      and result.forecast.k_factor == learned.k_factor()
   }
 
   // Oil delivered before a reading's day is never added on top of it, whenever its slip came.
   claim every day, shown in account.readings {
-    if is_last_word(day, account, round) { result.gallons <= shown }
+    if is_last_word(day, account, round) { result.forecast.gallons <= shown }
   }
 
   // The level is that of the round's morning, and the dry date is the first day of the round that
@@ -86,18 +101,18 @@ pub fn forecast(account: Account, weather: Weather, round: Round) -> Forecast {
     learned = learning.learn(account.household, history)
     start = time.days_between(account.household.opened, round.date)
     left = tank.estimate(account.household, history, learned, start).levels
-    end = time.days_between(account.household.opened, result.dry_on else round.next)
+    end = time.days_between(account.household.opened, result.forecast.dry_on else round.next)
     start <= end <= history.size
-      and result.gallons.units == tank.level_on(left, account.household, history, start)
+      and result.forecast.gallons.units == tank.level_on(left, account.household, history, start)
       and (every at in start..end { left[at + 1] > 0 })
-      and (result.dry_on is none or (end < history.size and left[end + 1] == 0))
+      and (result.forecast.dry_on is none or (end < history.size and left[end + 1] == 0))
   }
 
   // A household is only expected to last if its oil covers all of the round's cold, at its rate.
-  claim if result.dry_on is none {
+  claim if result.forecast.dry_on is none {
     learned = learning.learn(account.household, diary.write(account, weather, round))
     cold = weather.total_at(round.next, 0) - weather.total_at(round.date, 0)
-    result.gallons.units * learned.degree_days > learned.gallons.units * cold
+    result.forecast.gallons.units * learned.degree_days > learned.gallons.units * cold
   }
 
   household = account.household
@@ -140,12 +155,18 @@ pub fn forecast(account: Account, weather: Weather, round: Round) -> Forecast {
       > rate.gallons.units * days[today..].sum(day => day.cold)
   }
 
-  Forecast {
-    gallons: estimate.gallons_today,
-    k_factor: rate.k_factor(),
-    dry_on,
-    is_listed: dry_on is not none
-      or levels[days.size] < reserve(household.tank_gallons, rate.burn(estimate.cold_since_known)),
+  at_next_round = levels[days.size]
+  burned = rate.burn(estimate.cold_since_known)
+  Projection {
+    forecast: Forecast {
+      gallons: estimate.gallons_today,
+      k_factor: rate.k_factor(),
+      dry_on,
+      is_listed: dry_on is not none or at_next_round < reserve(household.tank_gallons, burned),
+    },
+    at_next_round,
+    last_known: round.day(estimate.last_known_day - today),
+    burned_since_known: burned,
   }
 }
 

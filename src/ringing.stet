@@ -2,35 +2,30 @@
 // would leave them dry if they'd burned half as much again.
 import time { Date }
 import ./account { Account, Gallons, Household }
-import ./diary
-import ./learning
-import ./new_version
+import ./new_version { Projection }
 import ./round { Round }
-import ./tank
 import ./weather { Weather }
 
 pub data Call { household: Household, gallons: Gallons, at_next_round: Gallons, last_known: Date }
 
+// This asks the records and not the forecast, so that none is made for a home that was just read.
+fn is_level_known_on(account: Account, date: Date) -> Bool {
+  opened = account.household.opened
+  opened == date
+    or account.readings.has(time.days_between(opened, date))
+    or account.slips.any(
+      (_, slip) => slip.fill == :full and slip.delivered == date and slip.received == date
+    )
+}
+
 pub fn call_for(account: Account, weather: Weather, round: Round) -> Call? {
   household = account.household
-  if household.opened > round.date { return none }
-  days = diary.write(account, weather, round)
-  today = time.days_between(household.opened, round.date)
-  if today == 0 or days[today].has_known_level() { return none }
+  if household.opened > round.date or is_level_known_on(account, round.date) { return none }
 
-  rate = learning.learn(household, days)
-  estimate = tank.estimate(household, days, rate, today)
-  at_next_round = estimate.levels[days.size]
-  if at_next_round * 2 > rate.burn(estimate.cold_since_known) { return none }
-
-  forecast = new_version.forecast(account, weather, round)
-  if forecast.is_listed { return none }
-  Call {
-    household,
-    gallons: forecast.gallons,
-    at_next_round,
-    last_known: round.day(estimate.last_known_day - today),
-  }
+  Projection { forecast, at_next_round, last_known, burned_since_known } =
+    new_version.project(account, weather, round)
+  if forecast.is_listed or at_next_round * 2 > burned_since_known { return none }
+  Call { household, gallons: forecast.gallons, at_next_round, last_known }
 }
 
 // The lowest level at the next round comes first, and ties keep their order.
