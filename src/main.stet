@@ -4,13 +4,14 @@ import file_trees
 import io
 import system
 import time { Date }
-import ./records { Sheet, Sheets }
+import ./records
 import ./replay
 import ./replay_report
 import ./review
 import ./review_report
 import ./ringing
 import ./round { Round }
+import ./sheet { Invalid, Sheet, Sheets }
 import ./winter
 
 // Compares whom the old and the new heating oil forecasters would put on the delivery list.
@@ -142,7 +143,7 @@ fn main() -> u8 {
   command = cli.read<Command>("oil") catch e { return cli.report(e) }
   output = run(command) catch e {
     return match e {
-      records.Invalid(invalid) => complain(1, "{invalid.sheet.file_name()}: {invalid.reason}")
+      Invalid(invalid) => complain(1, "{invalid.sheet.file_name()}: {invalid.reason}")
       BadRound(_) => complain(2, "the next round has to be on a date after --on")
       io.Error(unread) => complain(2, "{unread}")
       Unsaved(unsaved) => complain(3, unsaved.message)

@@ -4,9 +4,10 @@ import csv
 import random
 import ./cases { Case }
 import ./model { Outlook }
-import ./records { Sheets, WeatherRow }
+import ./records { WeatherRow }
 import ./round { Forecast, Round }
 import ./samples { day }
+import ./sheet { Sheets }
 
 data Home { id: Text, older: Forecast, newer: Forecast, is_unexplained: Bool }
 

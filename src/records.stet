@@ -1,41 +1,18 @@
-// The office's CSV files, and the checks that they have to pass.
+// Files each sheet's rows under their households, and refuses records that don't fit together.
 import csv
 import time { Date }
-import unicode
-import ./account { Absence, Account, Gallons, Household, Id, Reading, Slip, SlipProblem }
+import ./account { Absence, Account, Household, Reading, Slip, SlipProblem }
 import ./legacy { Fahrenheit, Temperatures }
+import ./retyped { find_retyped_slip, has_no_retyped_slip }
 import ./round { Round }
+import ./sheet { Invalid, Sheet, Sheets, rows }
+import ./spelling { as_seen, slip_number }
 import ./weather { Weather }
-
-pub type Sheet = households | weather | slips | absences | readings
-
-pub fn Sheet.file_name(self) -> Text { "{@name}.csv" }
-
-// The text of each file. Only the readings may be absent.
-pub data Sheets {
-  households: Text,
-  weather: Text,
-  slips: Text,
-  absences: Text,
-  readings: Text? = none,
-}
-
-pub fn Sheets.text_of(self, sheet: Sheet) -> Str? {
-  match sheet {
-    :households => @households
-    :weather => @weather
-    :slips => @slips
-    :absences => @absences
-    :readings => @readings
-  }
-}
 
 pub data WeatherRow { date: Date, high: Fahrenheit, low: Fahrenheit }
   where low <= high, "low is above high"
 
 pub WeatherRow is csv.Csv
-
-pub data Invalid { sheet: Sheet, reason: Text }
 
 pub data Records { accounts: List<Account>, weather: Weather }
 
@@ -98,69 +75,6 @@ pub fn Records.check_weather(self, round: Round) {
   }
 }
 
-fn Sheet.invalid(self, line: Int, reason: Str) -> Invalid {
-  Invalid { sheet: self, reason: "line {line}: {reason}" }
-}
-
-// A ditto mark is a cell by itself, so a comma or a line break comes next, spaces aside.
-fn begins_at_ditto_mark(cell: Str) -> Bool {
-  (_, rest) = unicode.split_prefix_where(cell, c => c.is_space() and c != '\n')
-  rest.starts_with(",") or rest.starts_with("\n")
-}
-
-// To CSV, all that's between two stray quotes, such as ditto marks, is one cell. That would lose
-// rows. Unlike a note of several lines, it begins at a ditto mark, or leaves more than one line
-// that's as wide as a whole row.
-fn Sheet.check_quotes(self, line: Int, cells: [Text], columns: Int) {
-  if not cells.any(cell => cell.has('\n')) { return }
-  if cells.any(cell => cell.has('\n') and begins_at_ditto_mark(cell))
-      or cells.join(",").lines().count(typed => typed.count(",") + 1 >= columns) > 1 {
-    fail @invalid(line, "a quote here seems to run on into the rows below")
-  }
-}
-
-// Returns each row with its line number.
-fn rows<T: csv.Csv + Owned>(sheet: Sheet, text: Str) -> List<(Int, T)> {
-  var found = List<(Int, T)>()
-  options = csv.RecordOptions { trim_cells: true }
-  {
-    var reader = csv.named_reader(text, ',')
-    sheet.check_quotes(reader.line, reader.names, csv.column_names<T>().size)
-    reader.rename_columns(name => name.trim().lower_ascii())
-    for column in csv.column_names<T>() {
-      if not reader.names.has(column) {
-        fail Invalid { sheet, reason: "has no column named {column}" }
-      }
-    }
-
-    while reader.next() {
-      sheet.check_quotes(reader.line, reader.row, reader.names.size)
-      if reader.row.all(cell => cell.is_blank()) { continue }
-      found.push((reader.line, reader.decode<T>(options)))
-    }
-  } catch e {
-    fail match e {
-      Invalid(invalid) => invalid
-      csv.ParseError(error) => Invalid { sheet, reason: "{error}" }
-      csv.RecordError(error) => Invalid { sheet, reason: "{error}" }
-    }
-  }
-
-  found
-}
-
-fn is_visible(c: Char) -> Bool {
-  not unicode.is_default_ignorable(c) and unicode.category(c) != :control
-}
-
-// What a person sees of an id: nothing invisible, and one plain space between its words.
-fn as_seen(typed: Str) -> Text {
-  unicode.words(typed)
-    .map(word => unicode.split_where(word, c => not is_visible(c)).join(""))
-    .filter(word => not word.is_empty())
-    .join(" ")
-}
-
 fn parse_households(text: Str) -> Map<Text, Account> {
   claim if succeeds {
     every id, account in result { account.household.id == id and account.slips.is_empty() }
@@ -203,58 +117,6 @@ fn parse_weather(text: Str) -> Weather {
   }
 
   Weather(first.date, days.map(((_, row)) => Temperatures { high: row.high, low: row.low }))
-}
-
-// A copy that was typed as s101, or pasted with a zero-width space after it, is still slip S101.
-fn slip_number(typed: Str) -> Id? { Id.of(unicode.upper(unicode.name_key(as_seen(typed)))) }
-
-// The digits 0 to 9 of a slip's number, less any leading zeros, or none if it has no digit at all.
-fn digits_of(number: Str) -> Text? {
-  if not number.bytes.any(byte => byte.is_digit()) { return none }
-  var digits = ""
-  for byte in number.bytes {
-    if byte is '1'..='9' or (byte == '0' and not digits.is_empty()) { digits.push(byte) }
-  }
-
-  digits
-}
-
-spec fn has_no_retyped_slip(account: Account) -> Bool {
-  every number, slip in account.slips {
-    every other_number, other in account.slips {
-      if slip.delivered == other.delivered
-          and slip.gallons == other.gallons
-          and number != other_number {
-        digits_of(number) is none or digits_of(number) != digits_of(other_number)
-      }
-    }
-  }
-}
-
-// Returns the numbers of two slips that seem to be one, in the order that they were filed.
-fn find_retyped_slip(account: Account) -> (Text, Text)? {
-  claim (result is none) == has_no_retyped_slip(account)
-
-  var numbers = Map<(Date, Gallons, Text), Str>()
-  for number, slip in account.slips {
-    invariant every seen, filed in account.slips {
-      if not _rest.has(seen) and digits_of(seen) is some(digits) {
-        numbers.get((filed.delivered, filed.gallons, digits)) == seen
-      }
-    }
-
-    invariant every key, seen in numbers {
-      account.slips.get(seen) is some(filed)
-        and digits_of(seen) is some(digits)
-        and key == (filed.delivered, filed.gallons, digits)
-    }
-
-    digits = digits_of(number) else continue
-    first = numbers.get_or_insert((slip.delivered, slip.gallons, digits), number)
-    if first != number { return (first, number) }
-  }
-
-  none
 }
 
 spec fn is_filed(row: Slip, accounts: Map<Text, Account>) -> Bool {

@@ -1,3 +1,4 @@
+import unicode
 import ./account { ReadingProblem }
 import ./samples { day }
 

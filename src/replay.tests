@@ -1,6 +1,7 @@
 import ./account { Id }
 import ./new_version
 import ./old_version
+import ./sheet { Sheets }
 
 test "the new version leaves far fewer waiting" {
   outcomes = run(winter.invent(each(1, 2, 3), 24))
@@ -24,7 +25,7 @@ test "each round's counts are those of asking both versions about one household 
       readings += "{call.household.id},{round.date},{invented.gauge(call.household, round.date)}\n"
     }
 
-    office = records.parse(records.Sheets { ..invented.sheets, readings })
+    office = records.parse(Sheets { ..invented.sheets, readings })
     expect outcome.calls == calls.size
 
     var older_lists = 0, newer_lists = 0, reviewed = 0, older_misses = 0, newer_misses = 0

@@ -5,8 +5,9 @@ import math { pi }
 import random { Rng }
 import time { Date }
 import ./account { Absence, Gallons, Household, KFactor, Slip }
-import ./records { Sheets, WeatherRow }
+import ./records { WeatherRow }
 import ./round { Round }
+import ./sheet { Sheets }
 
 const first_day = Date { year: 2026, month: 11, day: 2 }
 const weeks = 22

@@ -1,7 +1,7 @@
 // Every rule at once, on offices that are drawn at random.
 import server/scenarios { run_command, write_file }
 import ../offices
-import ../records { Sheet }
+import ../sheet { Sheet }
 import ./example { with_example }
 
 test "a whole office's review agrees with the plain models" with scenarios {

@@ -1,8 +1,8 @@
 // An office that's written out row by row, with weather so plain that a test can be worked by hand.
 import server/scenarios { CommandResult, run_command, write_file }
 import ../main { with_files }
-import ../records { Sheet }
 import ../samples { day }
+import ../sheet { Sheet }
 
 // The rows of each file, without its headings. There's weather for `weather_days` from 2026-12-01,
 // and each has `cold` degree days. An office with no readings has no readings.csv.
