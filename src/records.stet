@@ -28,7 +28,7 @@ pub fn parse(sheets: Sheets) -> Records {
   claim if succeeds {
     every (_, row) in rows<Slip>(:slips, sheets.slips) {
       any account in result.accounts {
-        account.household.id == row.household and holds(account, row)
+        account.household.id == row.household and has_slip(account, row)
       }
     }
   }
@@ -119,11 +119,18 @@ fn parse_weather(text: Str) -> Weather {
   Weather(first.date, days.map(((_, row)) => Temperatures { high: row.high, low: row.low }))
 }
 
-spec fn is_filed(row: Slip, accounts: Map<Text, Account>) -> Bool {
-  accounts.get(row.household) is some(account) and holds(account, row)
+// The account of the household that's named on this line of a sheet.
+fn account_named(accounts: Map<Text, Account>, id: Str, sheet: Sheet, line: Int) -> edit Account
+    fails Invalid {
+  accounts.get(id) else fail sheet.invalid(line, "there's no household {id}")
 }
 
-spec fn holds(account: Account, row: Slip) -> Bool {
+spec fn is_with_its_household(row: Slip, accounts: Map<Text, Account>) -> Bool {
+  accounts.get(row.household) is some(account) and has_slip(account, row)
+}
+
+// Whether the account has this row's delivery, under its number, and knew of it no later.
+spec fn has_slip(account: Account, row: Slip) -> Bool {
   slip_number(row.number) is some(number)
     and account.slips.get(number) is some(filed)
     and filed.delivered == row.delivered
@@ -132,7 +139,7 @@ spec fn holds(account: Account, row: Slip) -> Bool {
     and filed.received <= row.received
 }
 
-spec fn has_only(accounts: Map<Text, Account>, slips: [(Int, Slip)]) -> Bool {
+spec fn every_number_is_from_a_row(accounts: Map<Text, Account>, slips: [(Int, Slip)]) -> Bool {
   every _, account in accounts {
     every number, _ in account.slips {
       any (_, row) in slips { slip_number(row.number) == number }
@@ -149,11 +156,13 @@ fn add_slips(edit accounts: Map<Text, Account>, text: Str) {
 
   // No row is dropped, filed with another household, or taken for a slip with another number.
   claim if succeeds {
-    every (_, row) in rows<Slip>(:slips, text) { is_filed(row, accounts) }
+    every (_, row) in rows<Slip>(:slips, text) { is_with_its_household(row, accounts) }
   }
 
   // Nothing is filed under a number that no row has, so rows that share one make a single slip.
-  claim if succeeds { has_only(accounts, rows<Slip>(:slips, text)) }
+  claim if succeeds {
+    every_number_is_from_a_row(accounts, rows<Slip>(:slips, text))
+  }
 
   // No slip number counts for two households.
   claim if succeeds {
@@ -171,16 +180,15 @@ fn add_slips(edit accounts: Map<Text, Account>, text: Str) {
   var owners = Map<Text, Text>()
   slips = rows<Slip>(:slips, text)
   for done, (line, row) in slips {
-    invariant every (_, seen) in slips[..done] { is_filed(seen, accounts) }
-    invariant has_only(accounts, slips)
+    invariant every (_, seen) in slips[..done] { is_with_its_household(seen, accounts) }
+    invariant every_number_is_from_a_row(accounts, slips)
     invariant every id, account in accounts {
       every number, _ in account.slips { owners.get(number) == id }
     }
 
     number = slip_number(row.number) else fail Sheet.slips.invalid(line, "the number is blank")
     slip = Slip { ..row, number }
-    edit account = accounts.get(slip.household)
-      else fail Sheet.slips.invalid(line, "there's no household {slip.household}")
+    edit account = account_named(edit accounts, slip.household, :slips, line)
 
     {
       // An account only knows its own slips, so this keeps one from counting for two households.
@@ -212,8 +220,7 @@ fn add_absences(edit accounts: Map<Text, Account>, text: Str) {
   }
 
   for (line, absence) in rows<Absence>(:absences, text) {
-    edit account = accounts.get(absence.household)
-      else fail Sheet.absences.invalid(line, "there's no household {absence.household}")
+    edit account = account_named(edit accounts, absence.household, :absences, line)
     account.absences.push(absence)
   }
 }
@@ -244,8 +251,7 @@ fn add_readings(edit accounts: Map<Text, Account>, text: Str) {
       accounts.get(row.household) is some(owner) and has_reading(owner, row)
     }
 
-    edit account = accounts.get(reading.household)
-      else fail Sheet.readings.invalid(line, "there's no household {reading.household}")
+    edit account = account_named(edit accounts, reading.household, :readings, line)
     account.add_reading(reading.date, reading.gallons) catch problem {
       fail Sheet.readings.invalid(line, problem.message)
     }

@@ -291,6 +291,18 @@ test "a spreadsheet's note of several lines is allowed" {
   expect parse(noted).row_count(sheet) == parse(sheets).row_count(sheet)
 }
 
+test "a heading of several lines is judged by the columns that the file needs, and a row by them all" {
+  (headings, cell) = ("household,first_day,last_day,phone", "\"Contact\n(name, town, relation)\"")
+  row = "H1,2027-01-01,2027-01-02,"
+  valid = sheets_with(:slips, "")
+  expect parse(valid.replacing(:absences, "{headings},note\n{row},{cell}")).row_count(:absences)
+    == 1
+  expect parse(valid.replacing(:absences, "{headings},{cell}\n{row},")) fails Invalid {
+    sheet: :absences,
+    reason: "line 1: a quote here seems to run on into the rows below",
+  }
+}
+
 test "the weather has to run from every opening to the next round" {
   records = parse(sheets_with(:slips, ""))
   records.check_weather(Round { date: day(0), next: day(2) })

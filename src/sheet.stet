@@ -32,18 +32,21 @@ pub fn Sheet.invalid(self, line: Int, reason: Str) -> Invalid {
 }
 
 // A ditto mark is a cell by itself, so a comma or a line break comes next, spaces aside.
-fn begins_at_ditto_mark(cell: Str) -> Bool {
+fn runs_on_from_ditto_mark(cell: Str) -> Bool {
   (_, rest) = unicode.split_prefix_where(cell, c => c.is_space() and c != '\n')
-  rest.starts_with(",") or rest.starts_with("\n")
+  cell.has('\n') and (rest.starts_with(",") or rest.starts_with("\n"))
+}
+
+// Whether more than one of a row's lines has the commas of a whole row of `columns` cells.
+fn has_two_whole_lines(cells: [Text], columns: Int) -> Bool {
+  cells.join(",").lines().count(typed => typed.count(",") + 1 >= columns) > 1
 }
 
 // To CSV, all that's between two stray quotes, such as ditto marks, is one cell. That would lose
-// rows. Unlike a note of several lines, it begins at a ditto mark, or leaves more than one line
-// that's as wide as a whole row.
+// rows, so a cell of several lines is refused on either sign that it isn't just a note.
 fn Sheet.check_quotes(self, line: Int, cells: [Text], columns: Int) {
   if not cells.any(cell => cell.has('\n')) { return }
-  if cells.any(cell => cell.has('\n') and begins_at_ditto_mark(cell))
-      or cells.join(",").lines().count(typed => typed.count(",") + 1 >= columns) > 1 {
+  if cells.any(cell => runs_on_from_ditto_mark(cell)) or has_two_whole_lines(cells, columns) {
     fail @invalid(line, "a quote here seems to run on into the rows below")
   }
 }
@@ -54,6 +57,10 @@ pub fn rows<T: csv.Csv + Owned>(sheet: Sheet, text: Str) -> List<(Int, T)> {
   options = csv.RecordOptions { trim_cells: true }
   {
     var reader = csv.named_reader(text, ',')
+
+    // Headings that have run on into a row no longer say how wide a row is, so they're judged by
+    // the fewest columns that it could have. Once they've passed, the rows are judged by their
+    // count.
     sheet.check_quotes(reader.line, reader.names, csv.column_names<T>().size)
     reader.rename_columns(name => name.trim().lower_ascii())
     for column in csv.column_names<T>() {
