@@ -104,7 +104,7 @@ fn Case.rate(self) -> (Int, Int) {
 
 pub data Outlook { forecast: Forecast, next_level: Int, last_known: Date, is_rung: Bool }
 
-pub fn newer(case: Case) -> Forecast { outlook(case).forecast }
+fn newer(case: Case) -> Forecast { outlook(case).forecast }
 
 pub fn outlook(case: Case) -> Outlook {
   (oil, lasts) = case.rate()

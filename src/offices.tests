@@ -1,22 +1,18 @@
 // An office of ordinary homes: its CSV files, and the review that the plain models say it should
 // get.
-import csv
 import random
 import ./cases { Case }
 import ./model { Outlook }
 import ./records { WeatherRow }
 import ./round { Forecast, Round }
 import ./samples { day }
-import ./sheet { Sheets }
+import ./sheet { Sheets, to_csv }
 
-data Home { id: Text, older: Forecast, newer: Forecast, is_unexplained: Bool }
+data Home { id: Text, older: Forecast, outlook: Outlook, is_unexplained: Bool }
 
-pub type Office {
-  pub sheets: Sheets,
-  pub round: Round,
-  homes: List<Home>,
-  outlooks: List<(Text, Outlook)>,
-}
+fn Home.newer(self) -> Forecast { @outlook.forecast }
+
+pub type Office { pub sheets: Sheets, pub round: Round, homes: List<Home> }
 
 // The homes open on different days, and the rows of every file are out of order.
 pub fn draw(seed: Int, has_readings: Bool) -> Office {
@@ -62,18 +58,10 @@ pub fn draw(seed: Int, has_readings: Bool) -> Office {
     homes: drawn.map(((id, case)) => Home {
       id,
       older: model.older(case),
-      newer: model.newer(case),
+      outlook: model.outlook(case),
       is_unexplained: model.has_unexplained_oil(case),
     }),
-    outlooks: drawn.map(((id, case)) => (id, model.outlook(case))),
   }
-}
-
-fn to_csv<T: csv.Csv>(rows: [T]) -> Text {
-  var writer = csv.Writer.for_programs(',', line_ending: :lf)
-  writer.write_header<T>()
-  for row in rows { writer.write_record(row) }
-  writer.take_text()
 }
 
 // Drops the padding, the headings, the blank lines and the notes that decide nothing.
@@ -86,16 +74,16 @@ pub fn without_layout(printed: Str) -> List<Text> {
 
 pub fn Office.review(self, top: Int? = none) -> List<Text> {
   older = @homes.count(home => home.older.is_listed)
-  newer = @homes.count(home => home.newer.is_listed)
-  both = @homes.filter(home => home.older.is_listed and home.newer.is_listed)
+  newer = @homes.count(home => home.newer().is_listed)
+  both = @homes.filter(home => home.older.is_listed and home.newer().is_listed)
   reviewed = @homes
     .filter(
-      home => home.is_dry() or home.is_unexplained or home.older.is_listed != home.newer.is_listed
+      home => home.is_dry() or home.is_unexplained or home.older.is_listed != home.newer().is_listed
     )
     .sorted_by(
       home => (
-        min(home.older.dry_on else @round.next, home.newer.dry_on else @round.next),
-        min(home.older.gallons, home.newer.gallons),
+        min(home.older.dry_on else @round.next, home.newer().dry_on else @round.next),
+        min(home.older.gallons, home.newer().gallons),
       )
     )
 
@@ -112,17 +100,17 @@ pub fn Office.review(self, top: Int? = none) -> List<Text> {
 }
 
 pub fn Office.calls(self) -> List<Text> {
-  rung = @outlooks.filter(((_, one)) => one.is_rung).sorted_by(((_, one)) => one.next_level)
+  rung = @homes.filter(home => home.outlook.is_rung).sorted_by(home => home.outlook.next_level)
   if rung.is_empty() { return ["Ring for a reading: none"] }
   var lines: List<Text> = ["Ring for a reading: {rung.size}"]
-  for (id, one) in rung {
-    lines.push("{id} Ames {one.forecast.gallons.units / 10} {one.last_known}")
+  for home in rung {
+    lines.push("{home.id} Ames {home.newer().gallons.units / 10} {home.outlook.last_known}")
   }
 
   lines
 }
 
-fn Home.is_dry(self) -> Bool { @older.dry_on is not none or @newer.dry_on is not none }
+fn Home.is_dry(self) -> Bool { @older.dry_on is not none or @newer().dry_on is not none }
 
 // Drops the least urgent household that can be spared, again and again.
 fn review_section(whole: [Home], top: Int) -> List<Text> {
@@ -141,7 +129,7 @@ fn section(title: Str, homes: [Home]) -> List<Text> {
   if homes.is_empty() { return ["{title}: none"] }
   var lines: List<Text> = ["{title}: {homes.size}"]
   for home in homes {
-    waiting = match (home.is_dry(), home.older.is_listed, home.newer.is_listed) {
+    waiting = match (home.is_dry(), home.older.is_listed, home.newer().is_listed) {
       (true, false, false) => " by BOTH"
       (true, false, true) => " by OLD"
       (true, true, false) => " by NEW"
@@ -149,7 +137,7 @@ fn section(title: Str, homes: [Home]) -> List<Text> {
     }
 
     note = if home.is_unexplained { " unexplained oil" } else { "" }
-    lines.push("{home.id} Ames {words_for(home.older)} {words_for(home.newer)}{waiting}{note}")
+    lines.push("{home.id} Ames {words_for(home.older)} {words_for(home.newer())}{waiting}{note}")
   }
 
   lines

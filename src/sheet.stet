@@ -1,4 +1,4 @@
-// The office's files as CSV: which there are, and how each becomes rows.
+// The office's files as CSV: which there are, and how their rows are read and written.
 import csv
 import unicode
 
@@ -83,4 +83,14 @@ pub fn rows<T: csv.Csv + Owned>(sheet: Sheet, text: Str) -> List<(Int, T)> {
   }
 
   found
+}
+
+pub fn to_csv<T: csv.Csv>(rows: [T]) -> Text {
+  var writer = csv.Writer.for_programs(',', line_ending: :lf)
+  writer.write_header<T>()
+  for row in rows {
+    writer.write_record(row) catch _ { panic("every field fits in a cell") }
+  }
+
+  writer.take_text()
 }

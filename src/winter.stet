@@ -1,13 +1,12 @@
 // An invented winter: the records that the office would have, and what was really in each tank.
 // Households ring for oil by their own gauges, so neither version's lists change the history.
-import csv
 import math { pi }
 import random { Rng }
 import time { Date }
 import ./account { Absence, Gallons, Household, KFactor, Slip }
 import ./records { WeatherRow }
 import ./round { Round }
-import ./sheet { Sheets }
+import ./sheet { Sheets, to_csv }
 
 const first_day = Date { year: 2026, month: 11, day: 2 }
 const weeks = 22
@@ -62,16 +61,6 @@ pub fn invent(seed: Int, household_count: Size) -> Winter {
   }
 
   Winter { sheets, tanks }
-}
-
-fn to_csv<T: csv.Csv>(rows: [T]) -> Text {
-  var writer = csv.Writer.for_programs(',', line_ending: :lf)
-  writer.write_header<T>()
-  for row in rows {
-    writer.write_record(row) catch _ { panic("every field fits in a cell") }
-  }
-
-  writer.take_text()
 }
 
 // A New England season, with spells of a few days, and one hard snap in midwinter.
