@@ -1,4 +1,6 @@
 // Sets the two versions side by side at one round, and picks the households to look at.
+part proofs/review
+
 import time { Date }
 import ./account { Account, Household }
 import ./circumstances { Circumstance }
@@ -27,18 +29,28 @@ pub fn Comparison.forecast(self, version: Version) -> Forecast {
   }
 }
 
-pub fn Comparison.is_expected_dry(self) -> Bool {
+pub fn Comparison.has_dry_date(self) -> Bool {
   @older.dry_on is not none or @newer.dry_on is not none
 }
 
-fn Comparison.may_run_dry(self) -> Bool {
+fn Comparison.is_dry_or_unexplained(self) -> Bool {
   claim result == (@older.dry_on is not none or @newer.dry_on is not none or @has_unexplained_oil)
 
-  @is_expected_dry() or @has_unexplained_oil
+  @has_dry_date() or @has_unexplained_oil
 }
 
 pub fn Comparison.needs_review(self) -> Bool {
-  @may_run_dry() or @older.is_listed != @newer.is_listed
+  @is_dry_or_unexplained() or @older.is_listed != @newer.is_listed
+}
+
+// Gauges stick, so a reading mustn't hide a tank that the other records say will be dry.
+fn runs_dry_with_fewer_readings(account: Account, weather: Weather, round: Round) -> Bool {
+  runs_dry(account.without_readings(), weather, round)
+    or runs_dry(account.without_latest_reading(round.date), weather, round)
+}
+
+fn runs_dry(account: Account, weather: Weather, round: Round) -> Bool {
+  new_version.forecast(account, weather, round).dry_on is not none
 }
 
 pub fn compare(account: Account, weather: Weather, round: Round) -> Comparison {
@@ -69,21 +81,14 @@ pub fn compare(account: Account, weather: Weather, round: Round) -> Comparison {
           is not none)
   }
 
-  // Gauges stick, so a reading mustn't hide a tank that the other records say will be dry.
   newer = new_version.forecast(account, weather, round)
   has_unexplained_oil = newer.dry_on is none
     and not account.readings.is_empty()
-    and (new_version.forecast(account.without_readings(), weather, round).dry_on is not none
-      or new_version.forecast(account.without_latest_reading(round.date), weather, round).dry_on
-        is not none)
+    and runs_dry_with_fewer_readings(account, weather, round)
 
-  proof if account.readings.is_empty() and account.without_readings() returns unread {
-    new_version.arrival_changes_no_forecast(account, unread, weather, round)
-  }
-
-  proof if account.readings.is_empty()
-      and account.without_latest_reading(round.date) returns earlier {
-    new_version.arrival_changes_no_forecast(account, earlier, weather, round)
+  // A home with no readings is spared those forecasts, since they'd be the same as `newer`.
+  proof if account.readings.is_empty() {
+    leaving_out_nothing_changes_nothing(account, weather, round)
   }
 
   Comparison {
@@ -145,8 +150,8 @@ pub fn review_list(comparisons: [Comparison], round: Round) -> List<Comparison> 
     .sorted_by(home => (home.lasts_until(round), min(home.older.gallons, home.newer.gallons)))
 }
 
-// Drops households from the end of a review list, to bring it down toward `top`. Those that may run
-// dry always stay, so it can be left longer.
+// Drops households from the end of a review list, to bring it down toward `top`. Those with a dry
+// date or unexplained oil always stay, so it can be left longer.
 pub fn shortened(whole: [Comparison], top: Size) -> List<Comparison> {
   // However little time there is, nobody runs dry for having been left off.
   claim every home in whole {
@@ -155,21 +160,21 @@ pub fn shortened(whole: [Comparison], top: Size) -> List<Comparison> {
     }
   }
 
-  claim result.size == max(min(top, whole.size), whole.count(home => home.may_run_dry()))
+  claim result.size == max(min(top, whole.size), whole.count(home => home.is_dry_or_unexplained()))
 
   // Nothing is changed or moved, and the others are only dropped from some place on.
   claim any place in 0..=whole.size {
-    result == whole[..place] + whole[place..].filter(home => home.may_run_dry())
+    result == whole[..place] + whole[place..].filter(home => home.is_dry_or_unexplained())
   }
 
   var cut = whole.size, left = whole.size
   while cut > 0 and left > top {
     // `left` is how many would be shown if the cut were made here.
-    invariant left == cut + whole[cut..].count(home => home.may_run_dry())
+    invariant left == cut + whole[cut..].count(home => home.is_dry_or_unexplained())
 
     cut -= 1
-    if not whole[cut].may_run_dry() { left -= 1 }
+    if not whole[cut].is_dry_or_unexplained() { left -= 1 }
   }
 
-  whole[..cut] + whole[cut..].filter(home => home.may_run_dry())
+  whole[..cut] + whole[cut..].filter(home => home.is_dry_or_unexplained())
 }

@@ -38,7 +38,7 @@ test "a stuck gauge doesn't take a household off the review list" {
   for on in [11, 12] { account.add_reading(day(on), 150) }
   [home] = review_list(compare_all([account], steady_cold(), week_from(12)), week_from(12))
     else panic("it should be reviewed")
-  expect home.has_unexplained_oil and not home.is_expected_dry()
+  expect home.has_unexplained_oil and not home.has_dry_date()
   expect not home.older.is_listed and not home.newer.is_listed
 }
 
@@ -49,9 +49,7 @@ test "no one reading takes a home with a dry date off even the shortest review l
     (weather, round) = (case.weather(), case.round())
     var account = case.account()
     last_read = account.readings.keys().filter(on => on <= case.today).max() else 0
-    if last_read == case.today or not compare(account, weather, round).is_expected_dry() {
-      continue
-    }
+    if last_read == case.today or not compare(account, weather, round).has_dry_date() { continue }
 
     account.add_reading(
       case.date(rng.between(last_read + 1, case.today)),

@@ -86,7 +86,7 @@ fn table_rows(homes: [Comparison]) -> List<List<Text>> {
   for home in homes {
     var row: List<Text> = [home.household.label()]
     row += cells(home.older) + cells(home.newer)
-    row.push(if home.is_expected_dry() { passed_over_by(home) } else { "" })
+    row.push(if home.has_dry_date() { passed_over_by(home) } else { "" })
     row.push(notes(home))
     rows.push(row)
   }
