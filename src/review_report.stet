@@ -18,7 +18,7 @@ pub fn text(accounts: [Account], comparisons: [Comparison], round: Round, top: S
   report += "Of {comparisons.size.with_noun("household", "households")}, "
   report += "the old version lists {older}, the new {newer}, and both {both.size}.\n"
   report += review_section(review.review_list(comparisons, round), top)
-  report += section(
+  report += homes_section(
     "On both delivery lists, and expected to last",
     both.filter(home => not home.needs_review()),
   )
@@ -36,40 +36,46 @@ pub fn text(accounts: [Account], comparisons: [Comparison], round: Round, top: S
   report
 }
 
+// `rows` has the headings, and then a row for each household that's shown. `out_of` is how many
+// there would be if none had been dropped.
+fn section(title: Str, rows: [List<Text>], aligned: [Align], out_of: Size) -> Text {
+  claim out_of == 0 or result.ends_with(unicode.format_table(rows, aligned))
+
+  if out_of == 0 { return "\n{title}: none\n" }
+  shown = rows.size - 1
+  heading = if shown < out_of { "\n{title}: {shown} of {out_of}\n" } else { "\n{title}: {shown}\n" }
+  heading + unicode.format_table(rows, aligned)
+}
+
+fn homes_section(title: Str, homes: [Comparison]) -> Text {
+  claim homes.is_empty() or result.ends_with(unicode.format_table(table_rows(homes), alignments))
+
+  section(title, table_rows(homes), alignments, out_of: homes.size)
+}
+
 fn review_section(whole: [Comparison], top: Size?) -> Text {
-  claim if top is none { result == section(review_title, whole) }
+  claim if top is none { result == homes_section(review_title, whole) }
   claim if top is some(asked) and review.shortened(whole, asked) returns kept {
     if kept.size < whole.size {
       result
         == "\n{review_title}: {kept.size} of {whole.size}\n"
           + unicode.format_table(table_rows(kept), alignments)
     } else {
-      result == section(review_title, whole)
+      result == homes_section(review_title, whole)
     }
   }
 
-  wanted = top else return section(review_title, whole)
-  shown = review.shortened(whole, wanted)
-  if shown.size == whole.size { return section(review_title, whole) }
-  heading = "\n{review_title}: {shown.size} of {whole.size}\n"
-  heading + unicode.format_table(table_rows(shown), alignments)
-}
-
-fn section(title: Str, homes: [Comparison]) -> Text {
-  claim homes.is_empty() or result.ends_with(unicode.format_table(table_rows(homes), alignments))
-
-  if homes.is_empty() { return "\n{title}: none\n" }
-  "\n{title}: {homes.size}\n" + unicode.format_table(table_rows(homes), alignments)
+  wanted = top else return homes_section(review_title, whole)
+  section(review_title, table_rows(review.shortened(whole, wanted)), alignments, out_of: whole.size)
 }
 
 pub fn ring_section(calls: [Call]) -> Text {
-  if calls.is_empty() { return "\nRing for a reading: none\n" }
   var rows: List<List<Text>> = [["Household", "New gal", "Last known"]]
   for call in calls {
     rows.push([call.household.label(), "{call.gallons.to_int(:down)}", "{call.last_known}"])
   }
 
-  "\nRing for a reading: {calls.size}\n" + unicode.format_table(rows, [:left, :right])
+  section("Ring for a reading", rows, [:left, :right], out_of: calls.size)
 }
 
 fn table_rows(homes: [Comparison]) -> List<List<Text>> {
