@@ -32,11 +32,13 @@ data Replay {
 }
 
 data Review {
-  on: Date,              // the day of this round
-  next: Date?,           // the day of the next round, if it isn't a week later
-  ring: Bool,            // end with the households to ring for a gauge reading
-  top: HouseholdCount?,  // shorten the review list toward N, but keep all who may run dry
+  on: Date,          // the day of this round
+  next: Date?,       // the day of the next round, if it isn't a week later
+  ring: Bool,        // end with the households to ring for a gauge reading
+  top: ListLength?,  // shorten the review list toward N, but keep all who may run dry
 }
+
+type ListLength = Int where 1 <= it <= 1_000_000
 
 Command is cli.Cli
 Review is cli.Cli { on as "--on DATE", next as "--next DATE", top as "--top N" }
@@ -72,12 +74,8 @@ fn run_review(folder: Path, options: Review) -> Text {
 
   claim if succeeds {
     any review.compare_all(accounts, weather, round) returned comparisons {
-      lists = review_report.text(accounts, comparisons, round, options.top)
-      if options.ring {
-        result == lists + review_report.ring_section(ringing.calls(accounts, weather, round))
-      } else {
-        result == lists
-      }
+      calls = if options.ring { some(ringing.calls(accounts, weather, round)) } else { none }
+      result == review_report.text(accounts, comparisons, round, options.top, calls)
     }
   }
 
@@ -94,18 +92,14 @@ fn run_review(folder: Path, options: Review) -> Text {
   })
 
   office.check_weather(round)
-  var report = review_report.text(
-    office.accounts,
-    review.compare_all(office.accounts, office.weather, round),
-    round,
-    options.top,
-  )
-
-  if options.ring {
-    report += review_report.ring_section(ringing.calls(office.accounts, office.weather, round))
+  comparisons = review.compare_all(office.accounts, office.weather, round)
+  calls = if options.ring {
+    some(ringing.calls(office.accounts, office.weather, round))
+  } else {
+    none
   }
 
-  report
+  review_report.text(office.accounts, comparisons, round, options.top, calls)
 }
 
 fn run(command: Command) -> Text {
@@ -116,9 +110,7 @@ fn run(command: Command) -> Text {
   match command {
     :replay(options, Replay { ring }) => {
       outcomes = replay.run(winter.invent(options.seed, options.households), is_ringing: ring)
-      var report = replay_report.text(outcomes)
-      if ring { report += replay_report.calls_made(outcomes) }
-      report
+      replay_report.text(outcomes, is_ringing: ring)
     }
     :invent(folder, options) => {
       save_sheets(folder.path(), winter.invent(options.seed, options.households).sheets) catch e {

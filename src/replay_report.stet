@@ -4,11 +4,13 @@ import ./replay { Outcome }
 import ./review { Version }
 import ./review_report
 
-pub fn text(outcomes: [Outcome]) -> Text {
-  "{rounds(outcomes)}\n{left_waiting(outcomes)}\n{summary(outcomes)}"
+pub fn text(outcomes: [Outcome], is_ringing: Bool) -> Text {
+  var report = "{rounds(outcomes)}\n{left_waiting(outcomes)}\n{summary(outcomes)}"
+  if is_ringing { report += calls_made(outcomes) }
+  report
 }
 
-pub fn calls_made(outcomes: [Outcome]) -> Text {
+fn calls_made(outcomes: [Outcome]) -> Text {
   "The office made {outcomes.sum(outcome => outcome.calls).with_noun("call", "calls")}.\n"
 }
 

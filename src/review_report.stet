@@ -8,7 +8,25 @@ import ./round { Forecast, Round }
 const review_title = "Review list, most urgent first"
 const alignments: [Align] = [:left, :right, :right, :left, :left, :right, :right]
 
-pub fn text(accounts: [Account], comparisons: [Comparison], round: Round, top: Size?) -> Text {
+// `calls` is none unless the office asked whom to ring.
+pub fn text(
+  accounts: [Account],
+  comparisons: [Comparison],
+  round: Round,
+  top: Size?,
+  calls: List<Call>?,
+) -> Text {
+  claim if calls is none { result == lists(accounts, comparisons, round, top) }
+  claim if calls is some(asked) {
+    result == lists(accounts, comparisons, round, top) + ring_section(asked)
+  }
+
+  var report = lists(accounts, comparisons, round, top)
+  if calls is some(asked) { report += ring_section(asked) }
+  report
+}
+
+fn lists(accounts: [Account], comparisons: [Comparison], round: Round, top: Size?) -> Text {
   claim result.contains(review_section(review.review_list(comparisons, round), top))
 
   older = comparisons.count(home => home.older.is_listed)
@@ -69,7 +87,7 @@ fn review_section(whole: [Comparison], top: Size?) -> Text {
   section(review_title, table_rows(review.shortened(whole, wanted)), alignments, out_of: whole.size)
 }
 
-pub fn ring_section(calls: [Call]) -> Text {
+fn ring_section(calls: [Call]) -> Text {
   var rows: List<List<Text>> = [["Household", "New gal", "Last known"]]
   for call in calls {
     rows.push([call.household.label(), "{call.gallons.to_int(:down)}", "{call.last_known}"])
