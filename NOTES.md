@@ -20,11 +20,13 @@
 Rules 1, 5, 7 and 8, and the first sentence of 2, bind only the new version.
 
 ## Other rules
+These add to README.md, which also says what a fill, a known level and the starting rate are.
+
 The new version:
 - A day's reading comes first, then its deliveries, and then its burn. A reading replaces the
   estimate, up or down. If any delivery is `full`, the tank is full.
-- A known level is the opening, a fill or a reading. A reading may show a full tank, but is never a
-  fill. On a day with both, the fill is the later known level.
+- A reading may show a full tank, but is never a fill. On a day with both, the fill is the later known
+  level.
 - If a day's partial deliveries wouldn't have fit, the estimate was too high. Unless they're a top-up,
   the level becomes just the oil delivered that day, and at most nine tenths of the tank.
 - They're a top-up if they total at most a fifth of the tank, and under 300 degree days lie between
@@ -52,13 +54,12 @@ The new version:
 - Each day's burn is rounded up to a tenth of a gallon. A tank is dry on a day that it ends at 0.
 - A household is listed if its level at the next round would be under its reserve. That's a tenth of
   the tank, plus the lesser of a quarter tank and 15% of the burn since the last known level.
-- A household is to be rung if it isn't listed, its last known level is from before the round's day,
-  and its level at the next round would be at most half of that same burn, which runs to the next
-  round. The lowest level at the next round comes first, and ties keep the order of households.csv.
+- Nobody is rung whose level is known from the round's day. The burn that decides whom to ring runs to
+  the next round. The lowest level at the next round comes first, and ties keep the order of
+  households.csv.
 
 The old version:
-- It's given no readings.
-- It takes every delivery for a fill, made on the day that its slip arrived. It's given each slip once.
+- It's given each slip once, however often that's handed in.
 - Its rounding can give a dry date with under one degree day's oil left.
 - Slips that arrive on one day are posted in order of delivery, and then of number. It learns only
   from the first of them. Numbers go character by character, as if every run of the digits 0 to 9 were
@@ -70,21 +71,9 @@ The old version:
 Both versions:
 - A round knows the slips received, and the readings dated, on or before its date. The trucks have no
   limit on stops.
-- The review list also has every household that's on just one version's delivery list. It's in order
-  of the earlier dry date, and then the lower level.
-- It has a household that the new version gives no dry date, but would with all its readings left
-  out, or with just those of the latest reading day that the round knows. That's noted
-  `unexplained oil`. Its other cells and its place go by the forecast with readings.
-- `--top N` never drops a household that has a dry date from either version, or unexplained oil. Those
-  count toward N, wherever they stand. The others are dropped from the end of the list, until N
-  households are left or there's no other to drop.
-- A household is "left waiting" if a version keeps it off a round's delivery list, though without a
-  delivery its tank would be dry before the next round. `replay` goes by the invented tanks. `review`
-  can't see real ones, so it goes by what either version expects.
-- A household that opens after the round is named at the end, and not forecast.
-- A household's notes go back to its last fill but one. A slip is noted as late if it took over a day.
-  A known reading is noted if it's from that fill's day or later. `reading` and then `unexplained oil`
-  come last.
+- A household with unexplained oil has the cells, and the place on the review list, of its forecast
+  with readings.
+- A reading is noted from the day of the last fill but one. Notes are in the order of README.md's table.
 - In a replay, the week's real weather serves as its forecast. The lists don't drive the invented
   deliveries, so a household can be listed, or missed, several rounds running.
 - With `replay --ring`, each household to ring gives a reading before the round's lists are made, and
@@ -95,20 +84,18 @@ The records:
 - Slip numbers are shared by the whole office. Their case is ignored, in any alphabet, and so are
   invisible characters, spaces around them, the width of a gap inside them and how an accent is encoded.
   A copy may differ only in `received`, and the earliest counts.
-- The run is refused if two slips with different numbers agree in household, delivery date and
-  gallons, and their numbers have the same digits. That means 0 to 9, in order, ignoring leading zeros
-  and every other character. So S0 matches 000, but a number with no digit matches none. `fill` and
-  `received` don't matter. The message gives the later line, and both numbers in capitals.
-- A day's slips may together be for more than the tank holds.
+- A slip number's digits, in rule 2, are its 0 to 9 in order, ignoring leading zeros and every other
+  character. So S0 matches 000, but a number with no digit matches none. Two such slips are refused
+  whatever their `fill` and `received`. The message gives the later line, and both numbers in capitals.
 - Two households are refused if their ids differ only in invisible characters, spaces around them or
   the width of a gap. Any other difference makes two households, even case or how an accent is encoded.
   A slip, an absence or a reading has to spell its household's id exactly.
-- readings.csv may be absent, but if it's there it needs its header. A link to a missing file in the
-  folder counts as absent.
+- If readings.csv is there, it needs its headings. A link to a missing file in the folder counts as
+  absent.
 - A reading has to be from 0 to the tank's gallons, and dated after the opening, even if the round
   doesn't know it yet. Of a household's readings on one day, the lowest counts.
-- One bad row refuses the run. That includes a slip that reuses a number, is dated before its
-  household opens or is for more than the tank holds, and a gap in the weather.
+- A slip is refused if it reuses a number, is dated before its household opens or is for more than the
+  tank holds, though a day's slips together may be. A gap in the weather is refused too.
 - Other columns are ignored, and a quoted cell may have several lines. But a row with such a cell is
   refused in two cases, since stray quotes have probably joined two rows. That goes for the headings,
   and for otherwise blank rows, too.
