@@ -138,7 +138,6 @@ proof fn marks_give_gauge_span(
   claim (days.get(gauge_span_start(days, latest.day))?.is_filled == false) == earlier.is_reading
 
   prove gauge_span_start(days, latest.day) == earlier.day
-  marks_give_span(household, days, earlier, latest)
 }
 
 // Two histories that differ in their readings.
